@@ -3,5 +3,6 @@
 pub module
 
 import type_parts { Array }
+import ./src/syntax
 
 part values

@@ -101,3 +101,8 @@ Color is Shown {
     "#{digits.join("")}"
   }
 }
+
+// Returns a CSS string that holds any text, for `content` or a font's name.
+pub fn quoted(text: Str) -> Text { syntax.string(text) }
+
+pub fn url(address: Str) -> Text { "url({syntax.string(address)})" }

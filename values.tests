@@ -34,3 +34,8 @@ test "texts, numbers and lists are values too" {
   expect css_of(-3) == "-3" and css_of(1.5) == "1.5"
   expect css_of([px(4), em(1)]) == "4px 1em" and css_of([1, 2].list()) == "1 2"
 }
+
+test "strings and addresses are escaped" {
+  expect quoted("say \"hi\"\n</style>") == `"say \"hi\"\a \3c /style>"`
+  expect url(`a b\).png`) == `url("a b\\).png")`
+}

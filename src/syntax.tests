@@ -1,0 +1,72 @@
+import scan
+
+test tidy {
+  "  1px \n solid\tred "              => "1px solid red"
+  "rgb( 1 , 2 , 3 )"                  => "rgb(1,2,3)"
+  "calc( 1px  +  (2px * 3) ) auto"    => "calc(1px + (2px * 3)) auto"
+  `"a  ;}!/*" , 'it\'s'`              => `"a  ;}!/*",'it\'s'`
+  "url(data:image/png;base64,/*A==)"  => "url(data:image/png;base64,/*A==)"
+  `url( "a ).png" ) [full-start] 1fr` => `url("a ).png") [full-start] 1fr`
+  `a\;b\ `                            => `a\;b\ `
+  "if(media(print): 1; else: 2)"      => "if(media(print): 1; else: 2)"
+  ""                                  => ""
+}
+
+test "a value that could reach past its declaration is refused" {
+  value = each(
+    "red;margin:0",
+    "red}",
+    "a\{",
+    "red !important",
+    "f(",
+    "f)",
+    "[a",
+    "(]",
+    "[)",
+    "a\\",
+    "a/*",
+    "\"a",
+    "'a\nb'",
+    "'a\\'",
+  )
+  expect tidy(value) fails Invalid { .. }
+}
+
+test "an address can't hide a declaration from the check" {
+  // A browser ends the first two at their first `)`, and doesn't take the others for addresses.
+  value = each("url(a'b);top:0;x:url(')", `\75rl(a'b);top:0;x:f(')`, "#url(/*)", "1url([)")
+  expect tidy(value) fails Invalid { .. }
+}
+
+test "tidying twice changes nothing more" (text: Text) {
+  once = tidy(text) catch _ { return }
+  expect tidy(once) == once
+}
+
+test identifier {
+  "date-picker" => "date-picker"
+  "sm:w-1/2"    => `sm\:w-1\/2`
+  "2xl"         => `\32 xl`
+  "-1"          => `-\31 `
+  "-"           => `\-`
+  "größe"       => "größe"
+}
+
+test "any name reads back as itself" (name: Text) {
+  if name.is_empty() { return }
+  written = identifier(name)
+  var input = scan.new(written)
+  expect read_identifier(edit input, "a name") == name.replace("\u{0}", "\u{fffd}")
+  expect input.is_at_end()
+}
+
+test "an identifier can't be empty or start like a number" {
+  var input = scan.new(each("", "1a", "-1", "-", ".a"))
+  expect read_identifier(edit input, "a name") fails Invalid { .. }
+}
+
+test "any text makes a single string" (text: Text) {
+  written = string(text)
+  var input = scan.new(written)
+  expect read_string(edit input) == written and not written.has('<')
+}
