@@ -40,6 +40,9 @@ pub fn Selector.starts_with_combinator(self) -> Bool {
   @compounds.first() is some(first) and first.combinator != :descendant
 }
 
+// Adds a part to the last compound.
+pub fn Selector.add(edit self, take part: Part) { @compounds[@compounds.size - 1].parts.push(part) }
+
 // Reads a list of selectors with commas between them.
 pub fn parse(text: Str) -> List<Selector> fails Invalid {
   var input = scan.new(text)

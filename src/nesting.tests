@@ -1,0 +1,32 @@
+// Expands selectors that are each nested in the one before.
+fn nested(levels: [Str]) -> Text {
+  var parents = List<Selector>()
+  for level in levels { parents = expand(selectors.parse(level), parents) }
+  selectors.write_list(parents)
+}
+
+test nested {
+  [".a", ".b"]                  => ".a .b"
+  [".a", "> li", "+ li"]        => ".a>li+li"
+  [".a", "&:hover", "&::after"] => ".a:hover::after"
+  [".a, .b", "p, &.c"]          => ".a p,.b p,.a.c,.b.c"
+  [".a .b", ".dark > &"]        => ".dark>.a .b"
+  [".a, .b", "& + &"]           => ".a+.a,.a+.b,.b+.a,.b+.b"
+  [".a", "> .b &"]              => ".a>.b .a"
+  [".a, .b", "p:not(&)"]        => "p:not(.a,.b)"
+  [".a", ":has(> & b)"]         => ":has(>.a b)"
+  [".a", ":not(.b)"]            => ".a :not(.b)"
+  [".a .b", "p&"]               => "p:is(.a .b)"
+  [".a", "&&"]                  => ".a:is(.a)"
+  [".a > .b, #c", "&-x", "&_y"] => ".a>.b-x_y,#c-x_y"
+  [".a", `[title="&"]`]         => `.a [title="&"]`
+  [".a", "&, &", "&, &"]        => ".a"
+}
+
+test "a rule at the top can't refer to a parent" {
+  expect nested([each("&", "> a", "a, &:hover", ":not(&)")]) fails Invalid { .. }
+}
+
+test "a suffix needs a name to lengthen" {
+  expect nested([each(".a:hover", "[b]", "*", ".a, :not(.b)"), "&-x"]) fails Invalid { .. }
+}
