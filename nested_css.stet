@@ -1,8 +1,82 @@
 // Flattens nested CSS rules, media conditions and mixins into a compact sheet.
+//
+//     button = Component { name: "button", items: [
+//       rule(".root", [set("padding", px(8)), rule("&:hover", [set("color", hex(0x3366ff))])]),
+//     ] }
+//     sheet = compile([button])
+//     sheet.css                           // ".button__root{padding:8px}.button__root:hover{…}"
+//     sheet.class_name("button", "root")  // "button__root"
 
 pub module
 
 import type_parts { Array }
+import ./src/flat
+import ./src/flatten
+import ./src/names
 import ./src/syntax
 
 part values
+
+pub type ComponentName = names.ComponentName
+
+// The classes in a component's selectors are local to it, unless they're written `:global(.name)`.
+// Its name is made of letters, digits, `-` and `_`, has no `__` and doesn't end with `_`.
+pub data Component { name: Text, items: List<Item> }
+
+// One thing in a component, a rule or a mixin. Nothing in it is checked until it's compiled.
+pub type Item = declaration(Declaration) | rule(Text, List<Item>) | mixin(List<Item>)
+
+pub type Declaration = flat.Declaration
+
+pub fn set(property: Str, value: any Value) -> Item {
+  :declaration(Declaration { property, value: value.css() })
+}
+
+pub fn set_important(property: Str, value: any Value) -> Item {
+  :declaration(Declaration { property, value: value.css(), is_important: true })
+}
+
+// In a nested rule, `&` stands for the parent's selector. One with no `&` is for descendants.
+pub fn rule(selectors: Str, take items: List<Item>) -> Item { :rule(selectors, items) }
+
+// A reusable group, which acts as if its items were written wherever it's used. So its classes
+// belong to the component that uses it. For a mixin with parameters, return one from a function.
+pub fn mixin(take items: List<Item>) -> Item { :mixin(items) }
+
+pub type LocalClass = names.LocalClass
+
+// `names` has every local class that a selector mentions, in the order they first appear.
+pub data Sheet { css: Text, names: Map<LocalClass, Text> }
+
+// Returns what to put in a class attribute, or none if the component has no such local class.
+pub fn Sheet.class_name(self, component: Str, class: Str) -> Str? {
+  try @names.get(LocalClass { component: try names.ComponentName.of(component), name: class })
+}
+
+pub table Subject | noun: Str {
+  component_name  | "name"
+  selector        | "selector"
+  property        | "property"
+  value           | "value"
+}
+
+// The first mistake that was found. `text` is what was refused, as it was written.
+pub data Problem { component: Text, subject: Subject, text: Text, why: Text }
+
+Problem is Shown {
+  fn text(self) -> Text {
+    "in the component {@component}, the {@subject.noun} `{@text}` is refused: {@why}"
+  }
+}
+
+// Compiles components into one sheet. Where their rules tie, a later component's wins.
+pub fn compile(components: [Component]) -> Sheet fails Problem {
+  claim if succeeds {
+    every class, name in result.names {
+      every other_class, other_name in result.names { class == other_class or name != other_name }
+    }
+  }
+
+  flattened = flatten.flatten(components)
+  Sheet { css: flat.write(flattened.rules), names: flattened.names.emitted }
+}

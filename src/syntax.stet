@@ -25,6 +25,11 @@ fn starts_like_number(text: Str) -> Bool {
   text.trim_prefix("-").get(0) is some(byte) and byte.is_digit()
 }
 
+// Whether a text is one identifier, with no escapes.
+pub fn is_plain_identifier(text: Str) -> Bool {
+  text is not "" | "-" and text.chars.all(is_name_char) and not starts_like_number(text)
+}
+
 // Reads a run of name characters, which may be empty, and decodes its escapes.
 pub fn read_name(edit input: Scanner) -> Text {
   var name: Text = input.eat_chars_while(is_name_char)

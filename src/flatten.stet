@@ -1,0 +1,100 @@
+// Turns components into a list of flat rules, with the declarations in the order they were written.
+
+import ../nested_css { Component, Item, Problem, Subject }
+import ./flat { Declaration, FlatRule }
+import ./names { ComponentName, Names }
+import ./nesting
+import ./selectors { Selector }
+import ./syntax
+
+pub data Flattened { rules: List<FlatRule>, names: Names }
+
+// What surrounds an item. Its selectors still have their local classes, which `&-active` may
+// lengthen, and `emitted` has the same selectors as they go in the sheet.
+type Context { component: ComponentName, selectors: List<Selector> = [], emitted: List<Text> = [] }
+
+pub fn flatten(components: [Component]) -> Flattened fails Problem {
+  var flattened = Flattened { rules: [], names: Names.new() }, seen = Set<Str>()
+  for component in components {
+    name = ComponentName.of(component.name) else fail bad_name(
+      component,
+      "it has to be letters, digits, `-` and `_`, with no `__` and no `_` at the end",
+    )
+
+    // Two components with one name would share their local classes.
+    if not seen.add(component.name) { fail bad_name(component, "another component has it too") }
+    flattened.add_block(component.items, Context { component: name })
+  }
+
+  flattened
+}
+
+fn bad_name(component: Component, why: Str) -> Problem {
+  Problem { component: component.name, subject: :component_name, text: component.name, why }
+}
+
+fn Context.problem(self, subject: Subject, text: Str, why: Str) -> Problem {
+  Problem { component: @component, subject, text, why }
+}
+
+fn Flattened.add_block(edit self, items: [Item], context: Context) fails Problem {
+  var body = List<Declaration>()
+  @add_items(items, context, edit body)
+  @end_body(context, edit body)
+}
+
+// A nested rule ends the body so far, and the declarations after it start another. Putting them
+// all in one would move them past the nested rule's.
+fn Flattened.add_items(edit self, items: [Item], context: Context, edit body: List<Declaration>)
+    fails Problem {
+  for item in items {
+    match item {
+      :declaration(declaration) => body.push(checked(declaration, context))
+      :mixin(inner) => @add_items(inner, context, edit body)
+      :rule(written, inner) => {
+        @end_body(context, edit body)
+        @add_block(inner, @inside_rule(written, context))
+      }
+    }
+  }
+}
+
+fn Flattened.end_body(edit self, context: Context, edit body: List<Declaration>) {
+  if body.is_empty() { return }
+  @rules.push(FlatRule { selectors: context.emitted, body: replace(edit body, []) })
+}
+
+fn Flattened.inside_rule(edit self, written: Str, outer: Context) -> Context fails Problem {
+  expanded = nesting.expand(selectors.parse(written), outer.selectors) catch e {
+    fail outer.problem(:selector, written, e.why)
+  }
+
+  emitted = expanded.map(selector => {
+    var renamed = copy selector
+    @names.rename(edit renamed, outer.component)
+    selectors.write(renamed)
+  })
+
+  Context { component: outer.component, selectors: expanded, emitted }
+}
+
+// Returns a declaration in the one spelling that bodies are compared by.
+fn checked(written: Declaration, context: Context) -> Declaration fails Problem {
+  if context.selectors.is_empty() {
+    fail context.problem(:property, written.property, "it isn't inside a rule")
+  }
+
+  if not syntax.is_plain_identifier(written.property) {
+    fail context.problem(:property, written.property, "it isn't a property's name")
+  }
+
+  value = syntax.tidy(written.value) catch e { fail context.problem(:value, written.value, e.why) }
+
+  // Only a custom property can be empty, and only its name has a case.
+  if written.property.starts_with("--") { return Declaration { ..written, value } }
+  if value.is_empty() {
+    fail context.problem(:value, written.value, "{written.property} needs one")
+  }
+
+  Declaration { ..written, property: written.property.lower_ascii(), value }
+}
