@@ -24,7 +24,11 @@ pub type ComponentName = names.ComponentName
 pub data Component { name: Text, items: List<Item> }
 
 // One thing in a component, a rule or a mixin. Nothing in it is checked until it's compiled.
-pub type Item = declaration(Declaration) | rule(Text, List<Item>) | mixin(List<Item>)
+pub type Item =
+  | declaration(Declaration)
+  | rule(Text, List<Item>)
+  | media(Text, List<Item>)
+  | mixin(List<Item>)
 
 pub type Declaration = flat.Declaration
 
@@ -38,6 +42,10 @@ pub fn set_important(property: Str, value: any Value) -> Item {
 
 // In a nested rule, `&` stands for the parent's selector. One with no `&` is for descendants.
 pub fn rule(selectors: Str, take items: List<Item>) -> Item { :rule(selectors, items) }
+
+// Takes what would follow `@media`, as in "screen and (min-width: {em(40)})". It can go inside a
+// rule, around one, or inside another.
+pub fn media(queries: Str, take items: List<Item>) -> Item { :media(queries, items) }
 
 // A reusable group, which acts as if its items were written wherever it's used. So its classes
 // belong to the component that uses it. For a mixin with parameters, return one from a function.
@@ -56,6 +64,7 @@ pub fn Sheet.class_name(self, component: Str, class: Str) -> Str? {
 pub table Subject | noun: Str {
   component_name  | "name"
   selector        | "selector"
+  media           | "media query"
   property        | "property"
   value           | "value"
 }

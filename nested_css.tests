@@ -22,6 +22,21 @@ test "a declaration after a nested rule stays after it" {
   expect css == `a{color:#f00}a{color:#00f}a{color:green}`
 }
 
+test "nested media conditions are combined, and neighbors share a block" {
+  wide = media("(min-width: {em(40)})", [blue, rule("b", [set("top", 0)])])
+  css = css_of([media("screen", [rule("a", [red, wide])]), rule("p", [red])])
+  expect css
+    == `@media screen{a{color:#f00}}`
+      + `@media screen and (min-width:40em){a{color:#00f}a b{top:0}}p{color:#f00}`
+}
+
+test "rules that can never apply are left out, but they're still checked and named" {
+  never_shown = media("screen", [media("print", [rule(".a", [red])])])
+  sheet = compile([Component { name: "c", items: [never_shown] }])
+  expect sheet.css == "" and sheet.class_name("c", "a") == "c__a"
+  expect css_of([media("not all", [rule("a,", [])])]) fails Problem { subject: :selector, .. }
+}
+
 fn square(side: Length) -> Item { mixin([set("width", side), set("height", side)]) }
 
 test "a mixin acts as if its items were written in its place" {
@@ -66,6 +81,8 @@ test "a component's name has to be its own, and usable in a class" {
 
 test "a mistake is refused, with what it's in" {
   expect css_of([red]) fails Problem { subject: :property, text: "color", .. }
+  expect css_of([media("print", [red])]) fails Problem { subject: :property, text: "color", .. }
+  expect css_of([media("scren", [])]) fails Problem { subject: :media, text: "scren", .. }
   expect css_of([rule("&", [])]) fails Problem { subject: :selector, text: "&", .. }
   expect css_of([rule("a", [set(each("", "a:b", "1a", `\61`), 0)])]) fails Problem {
     subject: :property,

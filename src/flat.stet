@@ -2,15 +2,22 @@
 
 pub data Declaration { property: Text, value: Text, is_important: Bool = false }
 
-pub data FlatRule { selectors: List<Text>, body: List<Declaration> }
+// `media` is what follows `@media`, if the rule doesn't apply everywhere.
+pub data FlatRule { media: Text?, selectors: List<Text>, body: List<Declaration> }
 
+// Neighbors with the same media conditions share a block.
 pub fn write(rules: [FlatRule]) -> Text {
   var css = ""
-  for rule in rules {
-    css.add("{rule.selectors.join(",")}\{{rule.body.map(write_declaration).join(";")}}")
+  for neighbors in rules.chunks_by(rule => rule.media) {
+    block = neighbors.map(write_rule).join("")
+    css.add(if neighbors[0].media is some(media) { "@media {media}\{{block}}" } else { block })
   }
 
   css
+}
+
+fn write_rule(rule: FlatRule) -> Text {
+  "{rule.selectors.join(",")}\{{rule.body.map(write_declaration).join(";")}}"
 }
 
 fn write_declaration(declaration: Declaration) -> Text {

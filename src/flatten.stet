@@ -4,6 +4,7 @@ import ../nested_css { Component, Item, Problem, Subject }
 import ./flat { Declaration, FlatRule }
 import ./names { ComponentName, Names }
 import ./nesting
+import ./queries { Query }
 import ./selectors { Selector }
 import ./syntax
 
@@ -11,7 +12,12 @@ pub data Flattened { rules: List<FlatRule>, names: Names }
 
 // What surrounds an item. Its selectors still have their local classes, which `&-active` may
 // lengthen, and `emitted` has the same selectors as they go in the sheet.
-type Context { component: ComponentName, selectors: List<Selector> = [], emitted: List<Text> = [] }
+type Context {
+  component: ComponentName,
+  selectors: List<Selector> = [],
+  emitted: List<Text> = [],
+  media: List<Query> = queries.everywhere,
+}
 
 pub fn flatten(components: [Component]) -> Flattened fails Problem {
   var flattened = Flattened { rules: [], names: Names.new() }, seen = Set<Str>()
@@ -55,13 +61,21 @@ fn Flattened.add_items(edit self, items: [Item], context: Context, edit body: Li
         @end_body(context, edit body)
         @add_block(inner, @inside_rule(written, context))
       }
+      :media(written, inner) => {
+        @end_body(context, edit body)
+        @add_block(inner, inside_media(written, context))
+      }
     }
   }
 }
 
 fn Flattened.end_body(edit self, context: Context, edit body: List<Declaration>) {
-  if body.is_empty() { return }
-  @rules.push(FlatRule { selectors: context.emitted, body: replace(edit body, []) })
+  declarations = replace(edit body, [])
+  can_apply = not context.media.is_empty()
+  if can_apply and not declarations.is_empty() {
+    media = queries.write(context.media)
+    @rules.push(FlatRule { media, selectors: context.emitted, body: declarations })
+  }
 }
 
 fn Flattened.inside_rule(edit self, written: Str, outer: Context) -> Context fails Problem {
@@ -75,7 +89,12 @@ fn Flattened.inside_rule(edit self, written: Str, outer: Context) -> Context fai
     selectors.write(renamed)
   })
 
-  Context { component: outer.component, selectors: expanded, emitted }
+  Context { component: outer.component, selectors: expanded, emitted, media: outer.media }
+}
+
+fn inside_media(written: Str, outer: Context) -> Context fails Problem {
+  inner = queries.parse(written) catch e { fail outer.problem(:media, written, e.why) }
+  Context { ..outer, media: queries.combine(outer.media, inner) }
 }
 
 // Returns a declaration in the one spelling that bodies are compared by.

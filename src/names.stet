@@ -27,16 +27,24 @@ fn is_component_name(name: Str) -> Bool {
   not name.is_empty() and name.chars.all(syntax.is_name_char) and ends_unambiguously(name)
 }
 
-// This depends on nothing else in the sheet, so sheets that are compiled apart can share a page.
-pub fn emitted_name(class: LocalClass) -> Text { "{class.component}__{class.name}" }
+// A class's emitted name. It depends on nothing else in the sheet, so sheets that are compiled
+// apart can share a page.
+pub spec fn spelling(class: LocalClass) -> [u8] {
+  class.component.bytes + ['_', '_'] + class.name.bytes
+}
 
 pub proof fn names_never_collide(a: LocalClass, b: LocalClass) {
-  claim if emitted_name(a) == emitted_name(b) { a == b }
+  about spelling(a), spelling(b)
+
+  claim if spelling(a) == spelling(b) { a == b }
 }
 
 // The local classes that have been met so far, in that order.
 pub type Names { pub readonly emitted: Map<LocalClass, Text> = Map() }
-  claim every class, name in @emitted { name == emitted_name(class) }
+  claim every class, name in @emitted { name.bytes == spelling(class) }
+  claim every class, name in @emitted {
+    every other_class, other_name in @emitted { class == other_class or name != other_name }
+  }
 
 pub fn Names.new() -> Names { Names {} }
 
@@ -47,13 +55,14 @@ fn Names.add(edit self, class: LocalClass) -> Text {
     other == class or @emitted.get(other) == (old @emitted).get(other)
   }
 
-  name = emitted_name(class)
+  name = "{class.component}__{class.name}"
   @emitted[class] = name
   name
 }
 
 // Replaces each of a selector's local classes with its emitted name.
 pub fn Names.rename(edit self, edit selector: Selector, component: ComponentName) {
+  // allow(may-not-terminate): it only goes down into a selector's parentheses.
   for edit compound in selector.compounds {
     for edit part in compound.parts {
       if part is :local_class(name) {
