@@ -34,6 +34,8 @@ pub data Attribute { test: Text, flag: Text? = none }
 // the parentheses is `argument` and then `selectors`, as in `:nth-child(2n of .row)`.
 pub data Pseudo { name: Text, argument: Text? = none, selectors: List<Selector> = [] }
 
+pub fn Pseudo.has_parentheses(self) -> Bool { @argument is not none or not @selectors.is_empty() }
+
 type Scope = local | global
 
 pub fn Selector.starts_with_combinator(self) -> Bool {

@@ -1,0 +1,30 @@
+test "ordinary selectors are portable" {
+  text = each(
+    "*",
+    "a.b#c[d=e i] > p",
+    "a:hover::before",
+    "a:after",
+    ":not(.a, :is(b, :focus))",
+    "li:nth-child(2n)",
+  )
+  expect is_portable(selectors.parse(text)[0])
+}
+
+test "a selector that some browser would drop isn't portable" {
+  text = each(
+    "::-moz-placeholder",
+    "a:hovr",
+    ":has(a)",
+    "[a=b s]",
+    ":not(:-moz-focusring)",
+    ":not(::before)",
+    "::before:hover",
+    "::before a",
+    ":hover()",
+    "::before()",
+    ":not",
+    ":nth-child",
+    ":nth-child(1 of a)",
+  )
+  expect not is_portable(selectors.parse(text)[0])
+}
