@@ -12,6 +12,7 @@ pub module
 import type_parts { Array }
 import ./src/flat
 import ./src/flatten
+import ./src/merge
 import ./src/names
 import ./src/syntax
 
@@ -87,5 +88,5 @@ pub fn compile(components: [Component]) -> Sheet fails Problem {
   }
 
   flattened = flatten.flatten(components)
-  Sheet { css: flat.write(flattened.rules), names: flattened.names.emitted }
+  Sheet { css: flat.write(merge.merge(flattened.rules)), names: flattened.names.emitted }
 }

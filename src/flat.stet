@@ -1,9 +1,16 @@
 // Rules with nothing nested in them, and the CSS text for them.
 
+import ./specificity { Specificity }
+
 pub data Declaration { property: Text, value: Text, is_important: Bool = false }
 
+// The specificity is none if it isn't known. A selector is portable if every browser accepts it.
+pub data FlatSelector { text: Text, specificity: Specificity?, is_portable: Bool }
+
 // `media` is what follows `@media`, if the rule doesn't apply everywhere.
-pub data FlatRule { media: Text?, selectors: List<Text>, body: List<Declaration> }
+pub data FlatRule { media: Text?, selectors: List<FlatSelector>, body: List<Declaration> }
+
+pub fn FlatRule.is_portable(self) -> Bool { @selectors.all(selector => selector.is_portable) }
 
 // Neighbors with the same media conditions share a block.
 pub fn write(rules: [FlatRule]) -> Text {
@@ -17,7 +24,8 @@ pub fn write(rules: [FlatRule]) -> Text {
 }
 
 fn write_rule(rule: FlatRule) -> Text {
-  "{rule.selectors.join(",")}\{{rule.body.map(write_declaration).join(";")}}"
+  selectors = rule.selectors.map(selector => selector.text[..]).join(",")
+  "{selectors}\{{rule.body.map(write_declaration).join(";")}}"
 }
 
 fn write_declaration(declaration: Declaration) -> Text {

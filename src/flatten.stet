@@ -1,11 +1,13 @@
 // Turns components into a list of flat rules, with the declarations in the order they were written.
 
 import ../nested_css { Component, Item, Problem, Subject }
-import ./flat { Declaration, FlatRule }
+import ./flat { Declaration, FlatRule, FlatSelector }
 import ./names { ComponentName, Names }
 import ./nesting
+import ./portability
 import ./queries { Query }
 import ./selectors { Selector }
+import ./specificity
 import ./syntax
 
 pub data Flattened { rules: List<FlatRule>, names: Names }
@@ -15,7 +17,7 @@ pub data Flattened { rules: List<FlatRule>, names: Names }
 type Context {
   component: ComponentName,
   selectors: List<Selector> = [],
-  emitted: List<Text> = [],
+  emitted: List<FlatSelector> = [],
   media: List<Query> = queries.everywhere,
 }
 
@@ -86,7 +88,11 @@ fn Flattened.inside_rule(edit self, written: Str, outer: Context) -> Context fai
   emitted = expanded.map(selector => {
     var renamed = copy selector
     @names.rename(edit renamed, outer.component)
-    selectors.write(renamed)
+    FlatSelector {
+      text: selectors.write(renamed),
+      specificity: specificity.of(renamed),
+      is_portable: portability.is_portable(renamed),
+    }
   })
 
   Context { component: outer.component, selectors: expanded, emitted, media: outer.media }

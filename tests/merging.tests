@@ -1,0 +1,93 @@
+import nested_css { Component, Item, compile, media, rule, set, set_important }
+
+// Reads rules written like "a color:red top:0", each with one word for its selectors.
+fn items_of(rules: [Str]) -> List<Item> {
+  rules.map(text => {
+    words = text.words().list()
+    rule(
+      words[0],
+      words[1..].map(word => set(word.cut(':').0, word.cut(':').1 else panic("no value"))),
+    )
+  })
+}
+
+fn css_of(take items: List<Item>) -> Text { compile([Component { name: "c", items }]).css }
+
+fn merged(rules: [Str]) -> Text { css_of(items_of(rules)) }
+
+fn is_left_alone(rules: [Str]) -> Bool { merged(rules) == rules.map(one => merged([one])).join("") }
+
+test "rules with equal bodies are merged, and a selector isn't repeated" {
+  expect merged(["a top:0", "b,a TOP:0", "i top:0"]) == `a,b,i{top:0}`
+}
+
+test "bodies are equal only if their order and importance are" {
+  expect is_left_alone(["a margin:0 margin-top:1px", "b margin-top:1px margin:0"])
+  css = css_of([rule("a", [set("top", 0)]), rule("b", [set_important("top", 0)])])
+  expect css == `a{top:0}b{top:0!important}`
+}
+
+test "a rule moves up past other properties, and past other specificities" {
+  expect merged(["a top:0", "b left:0", "i top:0"]) == `a,i{top:0}b{left:0}`
+  expect merged(["a top:0", "#b top:1px", "i top:0"]) == `a,i{top:0}#b{top:1px}`
+  expect merged(["a --x:0", "b --y:0", "i --x:0"]) == `a,i{--x:0}b{--y:0}`
+}
+
+test "if it can't move up, the earlier rules may move down" {
+  css = merged(["a top:0", "b top:0", "#c top:1px", "#d top:0"])
+  expect css == `#c{top:1px}a,b,#d{top:0}`
+}
+
+test "nothing passes a declaration that could set the same property at equal specificity" {
+  between = each("margin-top", "margin", "margin-inline", "all", "some-new-shorthand")
+  expect is_left_alone(["a margin-top:0", "b {between}:unset", "i margin-top:0"])
+  expect is_left_alone(["a {between}:unset", "b margin-top:0", "i {between}:unset"])
+}
+
+test "every selector in a list counts, and so does one of unknown specificity" {
+  expect is_left_alone(["#a,a top:0", "#b#b,b top:1px", "[c],i top:0"])
+  expect is_left_alone(["a top:0", ":-webkit-any(b) top:1px", "#c top:0"])
+}
+
+test "a selector that has joined a group counts when the group moves, and where it lands" {
+  css = merged(["a top:0", "#b top:0", "#c top:1px", "#d top:0"])
+  expect css == `a,#b{top:0}#c{top:1px}#d{top:0}`
+
+  // Once `a` has moved down, `i` may not pass it on its way up to `[c]`.
+  later = merged(["[c],b top:2px", "a top:0", "#b top:1px", "#d top:0", "i top:2px"])
+  expect later == `[c],b{top:2px}#b{top:1px}a,#d{top:0}i{top:2px}`
+}
+
+test "a selector that some browser would drop isn't merged, nor is its list split" {
+  expect is_left_alone([
+    "::-moz-placeholder top:0",
+    "::placeholder top:0",
+    "a,:-ms-input-placeholder top:0",
+  ])
+  expect merged(["a top:0", "::-moz-selection:hover top:0", "b top:0"])
+    == `a,b{top:0}::-moz-selection:hover{top:0}`
+}
+
+test "rules merge only under the same media conditions, however those were nested" {
+  css = css_of([
+    media("(a)", [media("(b)", items_of(["a top:0"]))]),
+    rule("b", [set("left", 0)]),
+    media("(b) and (a)", items_of(["i top:0"])),
+    media("print", items_of(["p top:0"])),
+  ])
+
+  expect css == `@media (a) and (b){a,i{top:0}}b{left:0}@media print{p{top:0}}`
+}
+
+test "a rule under a media condition blocks one that isn't" {
+  css = css_of(
+    items_of(["a top:0"]) + [media("print", items_of(["b top:1px"]))] + items_of(["i top:0"])
+  )
+  expect css == `a{top:0}@media print{b{top:1px}}i{top:0}`
+}
+
+test "rules merge across components" {
+  items = items_of([".root top:0"])
+  sheet = compile([Component { name: "a", items }, Component { name: "b", items }])
+  expect sheet.css == `.a__root,.b__root{top:0}`
+}
