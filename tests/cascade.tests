@@ -1,0 +1,205 @@
+// Compiles random components, and checks that a model of a browser can't tell the sheet from the
+// source. The model works on text, and shares no code with the package.
+
+import nested_css { Component, Item, compile, media, mixin, rule, set, set_important }
+import random { Rng }
+import ../src/flatten
+import ../src/merge
+
+// The vocabulary is small, so that bodies are often equal and selectors often tie.
+const top_selectors: List<Text> = [".a", ".b", "#x", "p", ".a,#y", "i,.b:hover", ".a,.b:-odd"]
+const nested_selectors: List<Text> = ["&", "&:hover", "& p", "&.b,& i", ".a &"]
+
+const properties: List<Text> = [
+  "margin-top", "margin-top", "margin-top", "margin", "margin", "margin-left", "color", "--x",
+  "all",
+]
+
+const longhands: List<Text> = ["margin-top", "margin-left", "color", "--x"]
+const queries: List<Text> = ["screen", "(hover)", "print,(hover)", "not screen and (hover)"]
+
+table sets(property: Str, longhand: Str) -> Bool {
+  "margin" | "margin-top" or "margin-left" => true
+  "all"    | "--x"                         => false
+  "all"    | _                             => true
+  _        | _                             => property == longhand
+}
+
+fn pick(edit rng: Rng, choices: [Text]) -> Text { choices[rng.below(choices.size)] }
+
+fn random_items(edit rng: Rng, count: Int, depth: Int, is_in_rule: Bool) -> List<Item> {
+  List.filled_by(count, _ => {
+    kind = rng.below(12)
+    size = 1 + rng.below(8) / 7
+    if is_in_rule and (kind < 9 or depth >= 3) {
+      (property, value) = (pick(edit rng, properties), rng.below(2))
+      if rng.below(12) == 0 { set_important(property, value) } else { set(property, value) }
+    } else if kind == 9 {
+      media(pick(edit rng, queries), random_items(edit rng, size, depth + 1, is_in_rule))
+    } else if kind == 10 {
+      mixin(random_items(edit rng, size, depth + 1, is_in_rule))
+    } else {
+      selectors = pick(edit rng, if is_in_rule { nested_selectors } else { top_selectors })
+      rule(selectors, random_items(edit rng, size, depth + 1, true))
+    }
+  })
+}
+
+data Browser { is_screen: Bool, can_hover: Bool, knows_odd: Bool }
+
+fn Browser.matches(self, list: Str) -> Bool {
+  list.split(',').any(query => {
+    if query.strip_prefix("not ") is some(rest) { return not @matches(rest) }
+    query.split_text(" and ").all(term => match term {
+      "screen" => @is_screen
+      "print" => not @is_screen
+      "(hover)" => @can_hover
+      "(not (hover))" => not @can_hover
+      else => panic("the model doesn't know {term}")
+    })
+  })
+}
+
+// A declaration that the browser has kept, for one selector.
+data Entry { selector: Text, property: Text, value: Text, is_important: Bool }
+
+fn Browser.keep(self, edit entries: List<Entry>, selectors: [Text], declaration: Str) {
+  if not @knows_odd and selectors.any(selector => selector.contains(":-odd")) { return }
+
+  [property, value, ..] = declaration.split_in(ascii_set(":!")) else panic("it has no value")
+  for selector in selectors {
+    entries.push(Entry { selector, property, value, is_important: declaration.has('!') })
+  }
+}
+
+fn Browser.read_source(
+  self,
+  edit entries: List<Entry>,
+  items: [Item],
+  component: Str,
+  parents: [Text],
+) {
+  for item in items {
+    match item {
+      :declaration(each) => {
+        importance = if each.is_important { "!" } else { "" }
+        @keep(edit entries, parents, "{each.property}:{each.value}{importance}")
+      }
+      :mixin(inner) => @read_source(edit entries, inner, component, parents)
+      :media(list, inner) => if @matches(list) {
+        @read_source(edit entries, inner, component, parents)
+      }
+      :rule(list, inner) => {
+        own = list.replace(".", ".{component}__").split(',').map(selector => copy selector)
+        selectors = parents.flat_map(parent => own.map(selector => selector.replace("&", parent)))
+        @read_source(edit entries, inner, component, selectors)
+      }
+    }
+  }
+}
+
+fn Browser.read_sheet(self, css: Str) -> List<Entry> {
+  var entries = List<Entry>(), applies = true
+  for piece in css.split('}') {
+    parts = piece.split('{').list()
+    if parts.size == 3 { applies = @matches(parts[0].trim_prefix("@media ")) }
+
+    if piece.is_empty() {
+      applies = true
+    } else if applies {
+      selectors = parts[parts.size - 2].split(',').map(selector => copy selector)
+      for declaration in parts[parts.size - 1].split(';') {
+        @keep(edit entries, selectors, declaration)
+      }
+    }
+  }
+
+  entries
+}
+
+// Importance, ids, classes, elements and position: the greatest wins.
+type Rank = (Bool, Int, Int, Int, Int)
+
+fn rank(entry: Entry, position: Int) -> Rank {
+  selector = entry.selector
+  elements = selector.words().list().count(compound => compound[0].is_letter())
+  (
+    entry.is_important,
+    selector.count("#"),
+    selector.count(".") + selector.count(":"),
+    elements,
+    position,
+  )
+}
+
+// Returns what a longhand is set by on an element that matches two selectors, for each two. If
+// those all agree between two sheets, so does every larger set of selectors.
+fn winners(entries: [Entry], longhand: Str) -> Map<(Text, Text), Text> {
+  var best = Map<Text, (Rank, Text)>()
+  for position, entry in entries {
+    candidate = (rank(entry, position), "{entry.property}:{entry.value}")
+    if sets(entry.property, longhand)
+        and not (best.get(entry.selector) is some(held) and held > candidate) {
+      best[entry.selector] = candidate
+    }
+  }
+
+  var found = Map<(Text, Text), Text>()
+  for first, ours in best {
+    for second, theirs in best {
+      found[(first, second)] = if ours > theirs { ours.1 } else { theirs.1 }
+    }
+  }
+
+  found
+}
+
+fn random_components(seed: u64) -> List<Component> {
+  var rng = random.new(seed)
+  ["m", "n"].map(name => Component { name, items: random_items(edit rng, 10, 0, false) })
+}
+
+test "the sheet styles every element as the source does" (seed: u64, browser: Browser) {
+  components = random_components(seed)
+  var source = List<Entry>()
+  for component in components {
+    browser.read_source(edit source, component.items, component.name, [""])
+  }
+
+  sheet = browser.read_sheet(compile(components).css)
+  for longhand in longhands { expect winners(sheet, longhand) == winners(source, longhand) }
+}
+
+fn add_classes(edit found: Set<Text>, items: [Item], component: Str) {
+  for item in items {
+    match item {
+      :declaration(_) => {}
+      :mixin(inner) | :media(_, inner) => add_classes(edit found, inner, component)
+      :rule(list, inner) => {
+        for class in ["a", "b"] {
+          if list.contains(".{class}") { found.add("{component} {class} {component}__{class}") }
+        }
+
+        add_classes(edit found, inner, component)
+      }
+    }
+  }
+}
+
+test "the name map lists the source's classes, and no others" (seed: u64) {
+  components = random_components(seed)
+  var written = Set<Text>()
+  for component in components { add_classes(edit written, component.items, component.name) }
+
+  listed = compile(components).names.map((class, name) => "{class.component} {class.name} {name}")
+  expect listed.sorted() == written.keys().sorted()
+}
+
+test "the random sheets average at least one merge each" {
+  merges = List.filled_by(50, seed => {
+    rules = flatten.flatten(random_components(u64(seed))).rules
+    rules.size - merge.merge(rules).size
+  })
+
+  expect merges.sum() >= 50
+}
