@@ -33,19 +33,78 @@ type Layer { by_longhand: Map<Text, Size> = Map(), of_unknown_longhand: Size = 0
 
 pub fn LastPlaces.new() -> LastPlaces { LastPlaces {} }
 
+// Whether a rule with this footprint is known to be at this place or a later one.
+pub spec fn LastPlaces.covers(self, footprint: Footprint, place: Int) -> Bool {
+  every specificity: Specificity?, longhand: Text? {
+    if could_set(footprint, specificity, longhand) { @last(specificity, longhand) >= place }
+  }
+}
+
+spec fn LastPlaces.covers_one(
+  self,
+  specificity: Specificity?,
+  longhand: Text?,
+  place: Int,
+) -> Bool {
+  every x: Specificity?, y: Text? {
+    if could_tie(specificity, x) and could_be_same(longhand, y) { @last(x, y) >= place }
+  }
+}
+
+spec fn could_set(footprint: Footprint, specificity: Specificity?, longhand: Text?) -> Bool {
+  (any each in footprint.specificities { could_tie(each, specificity) })
+    and any each in footprint.longhands { could_be_same(each, longhand) }
+}
+
+spec fn LastPlaces.is_no_earlier_than(self, before: LastPlaces) -> Bool {
+  every specificity: Specificity?, longhand: Text? {
+    @last(specificity, longhand) >= before.last(specificity, longhand)
+  }
+}
+
 // Returns the last place with a rule that could clash with this footprint, or else 0.
 pub fn LastPlaces.last_clash(self, footprint: Footprint) -> Size {
+  claim every other: Footprint, place: Size {
+    if @covers(other, place) and could_clash(other, footprint) { place <= result }
+  }
+
   var last: Size = 0
-  for specificity in footprint.specificities {
-    for longhand in footprint.longhands { last = max(last, @last(specificity, longhand)) }
+  for done, specificity in footprint.specificities {
+    invariant every x in footprint.specificities[..done] {
+      every y in footprint.longhands { @last(x, y) <= last }
+    }
+
+    spec before = last
+    for at, longhand in footprint.longhands {
+      invariant last >= before
+      invariant every y in footprint.longhands[..at] { @last(specificity, y) <= last }
+
+      last = max(last, @last(specificity, longhand))
+    }
   }
 
   last
 }
 
 pub fn LastPlaces.record(edit self, footprint: Footprint, place: Size) {
-  for specificity in footprint.specificities {
-    for longhand in footprint.longhands { @record_one(specificity, longhand, place) }
+  claim @covers(footprint, place)
+  claim every other: Footprint, earlier: Size {
+    if (old self).covers(other, earlier) { @covers(other, earlier) }
+  }
+
+  for done, specificity in footprint.specificities {
+    invariant @is_no_earlier_than(old self)
+    invariant every x in footprint.specificities[..done] {
+      every y in footprint.longhands { @covers_one(x, y, place) }
+    }
+
+    spec before = self
+    for at, longhand in footprint.longhands {
+      invariant @is_no_earlier_than(before)
+      invariant every y in footprint.longhands[..at] { @covers_one(specificity, y, place) }
+
+      @record_one(specificity, longhand, place)
+    }
   }
 }
 
@@ -60,6 +119,8 @@ fn LastPlaces.last(self, specificity: Specificity?, longhand: Text?) -> Size {
 }
 
 fn LastPlaces.record_one(edit self, specificity: Specificity?, longhand: Text?, place: Size) {
+  claim @is_no_earlier_than(old self) and @covers_one(specificity, longhand, place)
+
   @of_all.record(longhand, place)
   if specificity is some(known) {
     @by_specificity.get_or_insert(known, Layer {}).record(longhand, place)
@@ -74,6 +135,11 @@ fn Layer.last(self, longhand: Text?) -> Size {
 }
 
 fn Layer.record(edit self, longhand: Text?, place: Size) {
+  claim every other: Text? {
+    @last(other) >= (old self).last(other)
+      and if could_be_same(longhand, other) { @last(other) >= place }
+  }
+
   @of_all = max(@of_all, place)
   if longhand is some(known) {
     edit last = @by_longhand.get_or_insert(known, place)

@@ -35,7 +35,8 @@ fn expanded_table() -> Map<Text, List<Text>> {
 }
 
 fn leaves(property: Str, covered: Map<Text, List<Text>>) -> List<Text> {
-  // allow(may-not-terminate): it runs at build time, on a table with no cycles.
   others = covered.get(property) else return [property]
+
+  // allow(may-not-terminate): it runs at build time, on a table with no cycles.
   others.flat_map(other => leaves(other, covered))
 }
