@@ -88,5 +88,5 @@ pub fn compile(components: [Component]) -> Sheet fails Problem {
   }
 
   flattened = flatten.flatten(components)
-  Sheet { css: flat.write(merge.merge(flattened.rules)), names: flattened.names.emitted }
+  Sheet { css: flat.write(merge.merge(flattened.rules).rules), names: flattened.names.emitted }
 }

@@ -6,6 +6,15 @@ import ./specificity { Specificity }
 // stands for one that isn't known, and so could be any.
 pub data Footprint { specificities: List<Specificity?>, longhands: List<Text?> }
 
+pub fn Footprint.add_specificities(edit self, more: [Specificity?]) {
+  claim @longhands == old @longhands
+  claim every each: Specificity? {
+    @specificities.has(each) == ((old @specificities).has(each) or more.has(each))
+  }
+
+  for each in more { @specificities.push_unique(each) }
+}
+
 pub spec fn could_tie(a: Specificity?, b: Specificity?) -> Bool { a is none or b is none or a == b }
 
 pub spec fn could_be_same(a: Text?, b: Text?) -> Bool { a is none or b is none or a == b }

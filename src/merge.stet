@@ -1,72 +1,230 @@
 // Merges rules that have equal bodies, where the cascade can't notice.
 
 import ./flat { Declaration, FlatRule, FlatSelector }
-import ./footprints { Footprint, LastPlaces }
+import ./footprints { Footprint, LastPlaces, could_tie }
 import ./properties
 
-pub fn merge(rules: [FlatRule]) -> List<FlatRule> {
-  var gathered = List.filled(rules.size, List<FlatSelector>())
-  for at, place in plan(rules) { gathered[place].extend(rules[at].selectors) }
+part merge_proofs
 
-  var merged = List<FlatRule>()
-  for place, selectors in gathered {
-    if not selectors.is_empty() {
-      merged.push(FlatRule {
-        media: rules[place].media,
-        selectors: Set.of(selectors).keys(),
-        body: rules[place].body,
-      })
+pub spec fn could_set(declaration: Declaration, longhand: Text) -> Bool {
+  properties.longhands(declaration.property) is not some(longhands) or longhands.has(longhand)
+}
+
+// Whether two rules could set the same property at equal specificity.
+pub spec fn could_compete(a: FlatRule, b: FlatRule) -> Bool {
+  (any x in a.selectors {
+    any y in b.selectors { could_tie(x.specificity, y.specificity) }
+  })
+    and any longhand: Text {
+      (any x in a.body { could_set(x, longhand) }) and any y in b.body { could_set(y, longhand) }
+    }
+}
+
+pub spec fn has_same_block(a: FlatRule, b: FlatRule) -> Bool {
+  a.body == b.body and a.media == b.media
+}
+
+pub spec fn includes(merged: FlatRule, rule: FlatRule) -> Bool {
+  has_same_block(merged, rule)
+    and every selector in rule.selectors { merged.selectors.has(selector) }
+}
+
+pub spec fn is_portable(rule: FlatRule) -> Bool {
+  every selector in rule.selectors { selector.is_portable }
+}
+
+// `destinations` says which of the merged rules each of the original ones became.
+pub data Merged { rules: List<FlatRule>, destinations: List<Size> }
+
+pub fn merge(rules: [FlatRule]) -> Merged {
+  claim result.destinations.size == rules.size
+
+  // No declaration passes another that could set the same property at equal specificity.
+  claim every later in 0..rules.size {
+    every earlier in 0..later {
+      if could_compete(rules[earlier], rules[later]) {
+        result.destinations[earlier] <= result.destinations[later]
+      }
     }
   }
 
+  // Every selector keeps its body and its media conditions.
+  claim every at, rule in rules {
+    destination = result.destinations[at]
+    destination < result.rules.size and includes(result.rules[destination], rule)
+  }
+
+  // No selector gains a body.
+  claim every destination, merged in result.rules {
+    every selector in merged.selectors {
+      any at, rule in rules {
+        result.destinations[at] == destination and rule.selectors.has(selector)
+      }
+    }
+  }
+
+  // A selector that a browser might drop takes no other rule down with it.
+  claim every later in 0..rules.size {
+    every earlier in 0..later {
+      if result.destinations[earlier] == result.destinations[later] {
+        is_portable(rules[earlier]) and is_portable(rules[later])
+      }
+    }
+  }
+
+  places = plan(rules)
+  var merged = empty_rules(rules, places)
+  add_selectors(edit merged.rules, rules, merged.destinations)
   merged
+}
+
+// Returns the merged rules, with no selectors yet.
+fn empty_rules(rules: [FlatRule], places: [Size]) -> Merged {
+  proved require is_safe(rules, places)
+
+  claim result.destinations.size == rules.size
+  claim every rule in result.rules { rule.selectors.is_empty() }
+  claim every at, destination in result.destinations {
+    destination < result.rules.size and has_same_block(result.rules[destination], rules[at])
+  }
+
+  claim every a in 0..rules.size {
+    every b in 0..rules.size {
+      (places[a] <= places[b]) == (result.destinations[a] <= result.destinations[b])
+    }
+  }
+
+  var kept = List<FlatRule>(), positions = List<Size>()
+  for at, rule in rules {
+    invariant positions.size == at and every each in kept { each.selectors.is_empty() }
+    invariant every a in 0..at {
+      if places[a] == a {
+        positions[a] < kept.size
+          and has_same_block(kept[positions[a]], rules[a])
+          and every b in a + 1..at { positions[a] < positions[b] }
+      }
+    }
+
+    positions.push(kept.size)
+    if places[at] == at {
+      kept.push(FlatRule { media: rule.media, selectors: [], body: rule.body })
+    }
+  }
+
+  Merged { rules: kept, destinations: places.map(place => positions[place]) }
+}
+
+fn add_selectors(edit merged: List<FlatRule>, rules: [FlatRule], destinations: [Size]) {
+  proved require destinations.size == rules.size
+  proved require every destination in destinations { destination < merged.size }
+  proved require every rule in merged { rule.selectors.is_empty() }
+
+  claim are_gathered(merged, old merged, rules, destinations, rules.size)
+
+  var gathered = List.filled(merged.size, Set<FlatSelector>())
+  for at, rule in rules {
+    invariant gathered.size == merged.size
+    invariant every destination, selectors in gathered {
+      every selector: FlatSelector {
+        selectors.has(selector) == is_sent(selector, destination, rules, destinations, at)
+      }
+    }
+
+    gathered[destinations[at]].extend(rule.selectors)
+  }
+
+  for destination, selectors in gathered {
+    invariant merged.size == gathered.size
+    invariant every each in 0..merged.size { has_same_block(merged[each], (old merged)[each]) }
+    invariant every each in 0..destination { merged[each].selectors == gathered[each].keys() }
+
+    merged[destination].selectors = selectors.keys()
+  }
 }
 
 // Rules that will be written as one, at the place of one of them.
 type Group { place: Size, footprint: Footprint }
 
+// The rules that have been placed so far.
+type Planner {
+  groups: List<Group> = [],
+  group_of: List<Size> = [],
+  latest_groups: Map<(Text?, List<Declaration>), Size> = Map(),
+  last_places: LastPlaces,
+}
+
 // Returns each rule's place, which is the position of the rule that it will be written with.
-//
-// Each rule looks at the latest group with its body and media conditions. It moves up to that group
-// if nothing between could clash with it. Failing that, the group moves down to it on the same
-// terms, which can work since their specificities may differ.
 fn plan(rules: [FlatRule]) -> List<Size> {
-  var groups = List<Group>(), group_of = List<Size>(), last_places = LastPlaces.new()
-  var latest_group = Map<(Text?, List<Declaration>), Size>()
-  for at, rule in rules {
-    footprint = footprint_of(rule)
-    key = (rule.media, rule.body)
-    var chosen = groups.size
-    if rule.is_portable() {
-      if latest_group.get(key) is some(index) {
-        edit group = groups[index]
-        if last_places.last_clash(footprint) <= group.place {
-          chosen = index
-        } else if last_places.last_clash(group.footprint) <= group.place {
-          group.place = at
-          chosen = index
-        }
-      }
+  claim is_safe(rules, result)
 
-      latest_group[key] = chosen
-    }
+  var planner = Planner { last_places: LastPlaces.new() }
+  for at in 0..rules.size {
+    invariant planner.group_of.size == at and planner.is_sound(rules)
 
-    if chosen == groups.size {
-      groups.push(Group { place: at, footprint })
-    } else {
-      for each in footprint.specificities {
-        groups[chosen].footprint.specificities.push_unique(each)
-      }
-    }
-
-    group_of.push(chosen)
-    last_places.record(groups[chosen].footprint, groups[chosen].place)
+    planner.place_next(rules)
   }
 
-  group_of.map(index => groups[index].place)
+  planner.group_of.map(index => planner.groups[index].place)
+}
+
+// A rule looks at the latest group with its body and media conditions. It moves up to that group if
+// nothing between could clash with it. Failing that, the group moves down to it on the same terms,
+// which can work since their specificities may differ.
+fn Planner.place_next(edit self, rules: [FlatRule]) {
+  proved require @group_of.size < rules.size and @is_sound(rules)
+
+  claim @group_of.size == old @group_of.size + 1 and @is_sound(rules)
+
+  at = @group_of.size
+  rule = rules[at]
+  footprint = footprint_of(rule)
+  if rule.is_portable() and @latest_groups.get((rule.media, rule.body)) is some(found) {
+    index = found
+    place = @groups[index].place
+    if @last_places.last_clash(footprint) <= place { return @join(rules, footprint, index, place) }
+    if @last_places.last_clash(@groups[index].footprint) <= place {
+      return @join(rules, footprint, index, at)
+    }
+  }
+
+  @start_group(rules, footprint)
+}
+
+fn Planner.start_group(edit self, rules: [FlatRule], take footprint: Footprint) {
+  proved require @group_of.size < rules.size and @is_sound(rules)
+  proved require describes(footprint, rules[@group_of.size])
+
+  claim @group_of.size == old @group_of.size + 1 and @is_sound(rules)
+
+  at = @group_of.size
+  if rules[at].is_portable() {
+    @latest_groups[(rules[at].media, rules[at].body)] = @groups.size
+  }
+
+  @last_places.record(footprint, at)
+  @group_of.push(@groups.size)
+  @groups.push(Group { place: at, footprint })
+}
+
+// Adds the next rule to a group, which then stands at `place`.
+fn Planner.join(edit self, rules: [FlatRule], footprint: Footprint, index: Size, place: Size) {
+  proved require @group_of.size < rules.size and @is_sound(rules) and index < @groups.size
+  proved require describes(footprint, rules[@group_of.size])
+  proved require can_be_one_rule(rules[@group_of.size], rules[@groups[index].place])
+  proved require @can_meet_at(rules, index, place)
+
+  claim @group_of.size == old @group_of.size + 1 and @is_sound(rules)
+
+  edit group = @groups[index]
+  group.place = place
+  group.footprint.add_specificities(footprint.specificities)
+  @last_places.record(group.footprint, place)
+  @group_of.push(index)
 }
 
 fn footprint_of(rule: FlatRule) -> Footprint {
+  claim describes(result, rule)
+
   var footprint = Footprint { specificities: [], longhands: [] }
   for selector in rule.selectors { footprint.specificities.push_unique(selector.specificity) }
   for declaration in rule.body {

@@ -198,7 +198,7 @@ test "the name map lists the source's classes, and no others" (seed: u64) {
 test "the random sheets average at least one merge each" {
   merges = List.filled_by(50, seed => {
     rules = flatten.flatten(random_components(u64(seed))).rules
-    rules.size - merge.merge(rules).size
+    rules.size - merge.merge(rules).rules.size
   })
 
   expect merges.sum() >= 50

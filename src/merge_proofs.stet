@@ -1,0 +1,114 @@
+// Why the merge is safe. Nothing here is compiled.
+
+part of merge
+
+spec fn can_be_one_rule(a: FlatRule, b: FlatRule) -> Bool {
+  has_same_block(a, b) and is_portable(a) and is_portable(b)
+}
+
+// Each rule stays where it is or joins one like it that does, and no two rules that could compete
+// change their order.
+spec fn is_safe(rules: [FlatRule], places: [Size]) -> Bool {
+  places.size == rules.size
+    and (every at, place in places {
+      place < rules.size
+        and places[place] == place
+        and (place == at or can_be_one_rule(rules[at], rules[place]))
+    })
+    and every later in 0..rules.size {
+      every earlier in 0..later {
+        if could_compete(rules[earlier], rules[later]) { places[earlier] <= places[later] }
+      }
+    }
+}
+
+// Whether one of the first `count` rules has this selector and goes to this destination.
+spec fn is_sent(
+  selector: FlatSelector,
+  destination: Int,
+  rules: [FlatRule],
+  destinations: [Size],
+  count: Int,
+) -> Bool {
+  any at in 0..count {
+    destinations[at] == destination and rules[at].selectors.has(selector)
+  }
+}
+
+spec fn are_gathered(
+  merged: [FlatRule],
+  before: [FlatRule],
+  rules: [FlatRule],
+  destinations: [Size],
+  count: Int,
+) -> Bool {
+  merged.size == before.size and every destination, rule in merged {
+    has_same_block(rule, before[destination]) and every selector: FlatSelector {
+      rule.selectors.has(selector) == is_sent(selector, destination, rules, destinations, count)
+    }
+  }
+}
+
+spec fn describes(footprint: Footprint, rule: FlatRule) -> Bool {
+  (every selector in rule.selectors { footprint.specificities.has(selector.specificity) })
+    and lists_longhands(footprint.longhands, rule.body)
+}
+
+spec fn lists_longhands(listed: [Text?], body: [Declaration]) -> Bool {
+  every declaration in body {
+    every longhand: Text {
+      if could_set(declaration, longhand) { listed.has(none) or listed.has(some(longhand)) }
+    }
+  }
+}
+
+proof fn competing_rules_clash(a: FlatRule, b: FlatRule, of_a: Footprint, of_b: Footprint) {
+  about could_compete(a, b), describes(of_a, a), describes(of_b, b)
+
+  claim if describes(of_a, a) and describes(of_b, b) and could_compete(a, b) {
+    footprints.could_clash(of_a, of_b) and footprints.could_clash(of_b, of_a)
+  }
+}
+
+spec fn Planner.place_of(self, at: Int) -> Int { @groups[@group_of[at]].place }
+
+spec fn Planner.is_sound(self, rules: [FlatRule]) -> Bool {
+  @group_of.size <= rules.size
+    and (every index in @group_of { index < @groups.size })
+    and (every index, group in @groups {
+      group.place < @group_of.size
+        and @group_of[group.place] == index
+        and @last_places.covers(group.footprint, group.place)
+    })
+    and (every at in 0..@group_of.size { describes(@groups[@group_of[at]].footprint, rules[at]) })
+    and (every at in 0..@group_of.size {
+      @place_of(at) == at or can_be_one_rule(rules[at], rules[@place_of(at)])
+    })
+    and (every key, index in @latest_groups {
+      index < @groups.size and is_open_to(rules[@groups[index].place], key.0, key.1)
+    })
+    and every later in 0..@group_of.size {
+      every earlier in 0..later {
+        if could_compete(rules[earlier], rules[later]) { @place_of(earlier) <= @place_of(later) }
+      }
+    }
+}
+
+spec fn is_open_to(rule: FlatRule, media: Text?, body: [Declaration]) -> Bool {
+  rule.media == media and rule.body == body and is_portable(rule)
+}
+
+// The next rule can move up to a group, or the group can move down to it, passing no competitor.
+spec fn Planner.can_meet_at(self, rules: [FlatRule], index: Int, place: Int) -> Bool {
+  next = @group_of.size
+  (place == @groups[index].place and every other in 0..next {
+    if could_compete(rules[other], rules[next]) { @place_of(other) <= place }
+  })
+    or (place == next and every member in 0..next {
+      every other in 0..next {
+        if @group_of[member] == index and could_compete(rules[member], rules[other]) {
+          @place_of(other) <= @groups[index].place
+        }
+      }
+    })
+}
