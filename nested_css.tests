@@ -67,6 +67,11 @@ test "the name map has every local class once, even one with no declarations" {
   expect sheet.class_name("c", "icon") is none and sheet.class_name("no such", "tab") is none
 }
 
+test "a local class and a global one with the same name are different selectors" {
+  css = css_of([rule("p", [rule(".a, :global(.a)", [red])])])
+  expect css == `p .c__a,p .a{color:#f00}`
+}
+
 test "an emitted name is escaped in the CSS, and not in the map" {
   sheet = compile([Component { name: "3d", items: [rule(`.sm\:on`, [red])] }])
   expect sheet.css == `.\33 d__sm\:on{color:#f00}`

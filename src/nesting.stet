@@ -11,7 +11,10 @@ pub fn expand(written: [Selector], parents: [Selector]) -> List<Selector> {
     return copy written
   }
 
-  without_repeats(written.flat_map(selector => replace_parents(with_parent(selector), parents)))
+  expanded = written.flat_map(selector => replace_parents(with_parent(selector), parents))
+
+  // Repeats are dropped, or each level of `&, &` would double the list.
+  Set.of(expanded).keys()
 }
 
 fn needs_parent(selector: Selector) -> Bool {
@@ -87,12 +90,4 @@ fn with_suffix(take parent: Selector, suffix: Str) -> Selector {
   }
 
   parent
-}
-
-// Without this, each level of `&, &` would double the list.
-fn without_repeats(all: [Selector]) -> List<Selector> {
-  if all.size == 1 { return copy all }
-
-  var seen = Set<Text>()
-  all.filter(selector => seen.add(selectors.write(selector)))
 }
