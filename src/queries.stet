@@ -1,7 +1,7 @@
 // Reads, combines and writes media queries.
 
 import scan { Scanner }
-import ./syntax { Invalid, expected, skip_spaces }
+import ./syntax { Invalid, eat_keyword, expected, skip_spaces }
 
 // Every device is either a screen or a printer. Browsers match none of the older types.
 pub type Medium = screen | print
@@ -144,12 +144,4 @@ fn read_condition(edit input: Scanner) -> Text {
   inside = syntax.read_parenthesized(edit input)
   if inside.is_empty() { fail Invalid { why: "a condition is empty" } }
   "({inside.replace(": ", ":")})"
-}
-
-fn eat_keyword(edit input: Scanner, keyword: Str) -> Bool {
-  _ = skip_spaces(edit input)
-  var ahead = input
-  is_next = ahead.eat_chars_while(syntax.is_name_char).equals_no_case_ascii(keyword)
-  if is_next { input = ahead }
-  is_next
 }

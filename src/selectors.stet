@@ -1,7 +1,7 @@
 // Selectors as trees, and how they're read and written.
 
 import scan { Scanner }
-import ./syntax { Invalid, expected, identifier, read_identifier, skip_spaces }
+import ./syntax { Invalid, eat_keyword, expected, identifier, read_identifier, skip_spaces }
 
 pub data Selector { compounds: List<Compound> }
 
@@ -181,7 +181,7 @@ fn read_pseudo(edit input: Scanner, scope: Scope) -> Pseudo {
     :selectors | :relative_selectors => pseudo.selectors = read_list(edit input, scope)
     :position | :position_among => {
       pseudo.argument = read_position(edit input)
-      if arguments == :position_among and input.eat("of") {
+      if arguments == :position_among and eat_keyword(edit input, "of") {
         pseudo.selectors = read_list(edit input, scope)
       }
     }
@@ -202,7 +202,7 @@ const digits = ascii_set("0123456789")
 fn read_position(edit input: Scanner) -> Text {
   _ = skip_spaces(edit input)
   start = input.offset()
-  if not (input.eat("odd") or input.eat("even")) {
+  if not (eat_keyword(edit input, "odd") or eat_keyword(edit input, "even")) {
     _ = input.eat("+") or input.eat("-")
     has_number = not input.eat_while(digits).is_empty()
     has_step = input.eat("n") or input.eat("N")

@@ -8,6 +8,7 @@ test rewritten {
   ":not( .a , p > .b ):has(> img)"   => ":not(.a,p>.b):has(>img)"
   ":nth-child( -2n + 1 of .row, p )" => ":nth-child(-2n+1 of .row,p)"
   ":nth-of-type(odd):nth-child( 3 )" => ":nth-of-type(odd):nth-child(3)"
+  ":nth-child(EVEN OF.a)"            => ":nth-child(EVEN of .a)"
   ":lang( en , fr )::part(label)"    => ":lang(en,fr)::part(label)"
   `.\61 b.sm\:flex.\32 xl`           => `.ab.sm\:flex.\32 xl`
 }

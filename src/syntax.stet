@@ -20,6 +20,15 @@ pub fn is_name_char(c: Char) -> Bool {
   Int(c) >= 0x80 or c is 'a'..='z' | 'A'..='Z' | '0'..='9' | '-' | '_'
 }
 
+// Skips white space, and then consumes a word if it comes next, in either case.
+pub fn eat_keyword(edit input: Scanner, keyword: Str) -> Bool {
+  _ = skip_spaces(edit input)
+  var ahead = input
+  is_next = ahead.eat_chars_while(is_name_char).equals_no_case_ascii(keyword)
+  if is_next { input = ahead }
+  is_next
+}
+
 // Whether a name can't start this way without an escape.
 fn starts_like_number(text: Str) -> Bool {
   text.trim_prefix("-").get(0) is some(byte) and byte.is_digit()
@@ -183,7 +192,10 @@ fn skip_punctuation(edit input: Scanner, edit closers: List<Char>) {
     ')' | ']' => if closers.pop() != c { fail Invalid { why: "`{c}` closes nothing" } }
     ';' => if closers.is_empty() { fail Invalid { why: "`;` would start another declaration" } }
     '{' | '}' | '!' => fail Invalid { why: "`{c}` isn't allowed outside a string" }
-    else => {}
+    // A browser reads a zero as a letter, which would change what a `url(` after it means.
+    else => if is_control(c) {
+      fail Invalid { why: "a control character has to be escaped" }
+    }
   }
 }
 

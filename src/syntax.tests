@@ -34,7 +34,13 @@ test "a value that could reach past its declaration is refused" {
 
 test "an address can't hide a declaration from the check" {
   // A browser ends the first two at their first `)`, and doesn't take the others for addresses.
-  value = each("url(a'b);top:0;x:url(')", `\75rl(a'b);top:0;x:f(')`, "#url(/*)", "1url([)")
+  value = each(
+    "url(a'b);top:0;x:url(')",
+    `\75rl(a'b);top:0;x:f(')`,
+    "#url(/*)",
+    "1url([)",
+    "\u{0}url(/*)",
+  )
   expect tidy(value) fails Invalid { .. }
 }
 
