@@ -83,13 +83,7 @@ pub fn LastPlaces.last_clash(self, footprint: Footprint) -> Size {
       every y in footprint.longhands { @last(x, y) <= last }
     }
 
-    spec before = last
-    for at, longhand in footprint.longhands {
-      invariant last >= before
-      invariant every y in footprint.longhands[..at] { @last(specificity, y) <= last }
-
-      last = max(last, @last(specificity, longhand))
-    }
+    for longhand in footprint.longhands { last = max(last, @last(specificity, longhand)) }
   }
 
   last
@@ -107,13 +101,7 @@ pub fn LastPlaces.record(edit self, footprint: Footprint, place: Size) {
       every y in footprint.longhands { @covers_one(x, y, place) }
     }
 
-    spec before = self
-    for at, longhand in footprint.longhands {
-      invariant @is_no_earlier_than(before)
-      invariant every y in footprint.longhands[..at] { @covers_one(specificity, y, place) }
-
-      @record_one(specificity, longhand, place)
-    }
+    for longhand in footprint.longhands { @record_one(specificity, longhand, place) }
   }
 }
 

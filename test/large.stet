@@ -4,7 +4,7 @@ import nested_css { Component, Item, Sheet, compile, hex, media, px, rule, set }
 
 const size = 20_000
 
-type WrongCount { shape: Text, blocks: Int, expected: Int }
+data WrongCount { shape: Text, blocks: Int, expected: Int }
 
 // Compiles components, and checks how many blocks the sheet has.
 fn check(shape: Str, components: [Component], expected: Int) {
