@@ -11,3 +11,19 @@
 3. The name map lists every local class exactly once, under the name that the CSS uses.
 4. A nested rule applies just where its parents' selectors and all of its media conditions say.
 5. A typo in one selector or value is refused. It never spills into the rules around it.
+
+## Other rules that a user would notice
+- Two rules merge only if their declarations are the same, in the same order, under the same media conditions. The later moves up if it can, and otherwise the earlier moves down.
+- A property that src/property_table.stet doesn't know could set anything, as `all` could. A logical property could be any of the physical ones in its family. A vendor prefix is ignored.
+- A selector whose specificity browsers may disagree on, such as `:-webkit-any(…)`, ties with every other.
+- A rule isn't merged unless all of its selectors have worked in every major browser since 2022. src/portability.stet lists those.
+- Declarations after a nested rule stay after it. Repeated declarations are kept, since they may be fallbacks.
+- A rule with no declarations, or under conditions that can't hold together (`print` inside `screen`), is left out. Its classes are still in the name map.
+- An `&` that doesn't start its compound, as in `a&`, is written with `:is(…)`.
+- Only classes in selectors are local. Ids, animation names, custom properties and the arguments of a pseudo-class that the package doesn't know are left as they are.
+- `:global(.card__root)` is allowed, and styles that component's class from outside.
+- Two components can't have the same name. Names that differ only in case are different, so a page mustn't be in quirks mode.
+- The media types are `all`, `screen` and `print`. `only` is dropped, and `not screen and (hover)` is written as `(not (hover)),print`, which needs Media Queries Level 4.
+- Selectors, queries and values can't hold comments, and selectors can't have namespaces. A value can't have `{`, `}` or `!` outside a string or an address.
+- A selector's parentheses nest at most 256 deep.
+- A length has six decimal places, and a zero keeps its unit. Opacity is rounded to 255ths.
