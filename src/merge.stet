@@ -178,8 +178,7 @@ fn Planner.place_next(edit self, rules: [FlatRule]) {
   at = @group_of.size
   rule = rules[at]
   footprint = footprint_of(rule)
-  if rule.is_portable() and @latest_groups.get((rule.media, rule.body)) is some(found) {
-    index = found
+  if rule.is_portable() and @latest_groups.get((rule.media, rule.body)) is some(index) {
     place = @groups[index].place
     if @last_places.last_clash(footprint) <= place { return @join(rules, footprint, index, place) }
     if @last_places.last_clash(@groups[index].footprint) <= place {

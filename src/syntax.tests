@@ -7,6 +7,7 @@ test tidy {
   `"a  ;}!/*" , 'it\'s'`              => `"a  ;}!/*",'it\'s'`
   "url(data:image/png;base64,/*A==)"  => "url(data:image/png;base64,/*A==)"
   `url( "a ).png" ) [full-start] 1fr` => `url("a ).png") [full-start] 1fr`
+  `url( a\).png )`                    => `url( a\).png )`
   `a\;b\ `                            => `a\;b\ `
   "if(media(print): 1; else: 2)"      => "if(media(print): 1; else: 2)"
   ""                                  => ""
@@ -64,6 +65,11 @@ test "any name reads back as itself" (name: Text) {
   var input = scan.new(written)
   expect read_identifier(edit input, "a name") == name.replace("\u{0}", "\u{fffd}")
   expect input.is_at_end()
+}
+
+test "an escape that isn't a character's is read as the replacement character" {
+  var input = scan.new(each(`\0`, `\d800`, `\110000`))
+  expect read_name(edit input) == "\u{fffd}"
 }
 
 test "an identifier can't be empty or start like a number" {
