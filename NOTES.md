@@ -7,7 +7,7 @@
 
 ## Rules that must always hold
 1. Merging never changes how a page looks. A declaration never moves past another that could set the same property at equal specificity, shorthands included.
-2. One component's local class never gets the same emitted name as another's.
+2. One component's local class never gets the same emitted name as another's, and each emitted name is a single class in a class attribute.
 3. The name map lists every local class exactly once, under the name that the CSS uses.
 4. A nested rule applies just where its parents' selectors and all of its media conditions say.
 5. A typo in one selector or value is refused. It never spills into the rules around it.
@@ -21,6 +21,7 @@
 - A rule with no declarations, or under conditions that can't hold together (`print` inside `screen`), is left out. Its classes are still in the name map.
 - An `&` that doesn't start its compound, as in `a&`, is written with `:is(…)`.
 - Only classes in selectors are local. Ids, animation names, custom properties and the arguments of a pseudo-class that the package doesn't know are left as they are.
+- A local class with escaped white space in it, such as `.a\ b`, is refused, since no element can have that class.
 - `:global(.card__root)` is allowed, and styles that component's class from outside.
 - Two components can't have the same name. Names that differ only in case are different, so a page mustn't be in quirks mode.
 - The media types are `all`, `screen` and `print`. `only` is dropped, and `not screen and (hover)` is written as `(not (hover)),print`, which needs Media Queries Level 4.

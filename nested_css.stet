@@ -87,6 +87,11 @@ pub fn compile(components: [Component]) -> Sheet fails Problem {
     }
   }
 
+  // In a class attribute, each name is one class, so no part of it can be another's.
+  claim if succeeds {
+    every _, name in result.names { syntax.is_one_word(name.bytes) }
+  }
+
   flattened = flatten.flatten(components)
   Sheet { css: flat.write(merge.merge(flattened.rules).rules), names: flattened.names.emitted }
 }

@@ -78,6 +78,17 @@ test "an emitted name is escaped in the CSS, and not in the map" {
     and sheet.class_name("3d", "sm:on") == "3d__sm:on"
 }
 
+test "a local class can't hold white space, which would make it two classes on the page" {
+  space = each(`\ `, "\\\t", `\20 `, `\9 `, `\a `, `\c `, `\d `)
+  written = each(".x{space}d__root", ":not(.x{space}d__root)", "&{space}d__root")
+  expect css_of([rule(".x", [rule(written, [])])]) fails Problem { subject: :selector, .. }
+}
+
+test "classes that a browser reads as one have one entry in the map" {
+  sheet = compile([Component { name: "c", items: [rule(".x\\\u{0}, .x\\0, .x\u{fffd}", [])] }])
+  expect sheet.names.values() == ["c__x\u{fffd}"]
+}
+
 test "a component's name has to be its own, and usable in a class" {
   first = Component { name: "a", items: [] }
   second = Component { name: each("a", "a_", "a__b", "a b", ""), items: [] }

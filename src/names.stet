@@ -24,7 +24,10 @@ fn ends_unambiguously(component: Str) -> Bool {
 
 // Spaces would split an emitted name into two classes, and quotes would end its HTML attribute.
 fn is_component_name(name: Str) -> Bool {
-  not name.is_empty() and name.chars.all(syntax.is_name_char) and ends_unambiguously(name)
+  not name.is_empty()
+    and syntax.has_no_space(name)
+    and name.chars.all(syntax.is_name_char)
+    and ends_unambiguously(name)
 }
 
 // A class's emitted name. It depends on nothing else in the sheet, so sheets that are compiled
@@ -42,6 +45,7 @@ pub proof fn names_never_collide(a: LocalClass, b: LocalClass) {
 // The local classes that have been met so far, in that order.
 pub type Names { pub readonly emitted: Map<LocalClass, Text> = Map() }
   claim every class, name in @emitted { name.bytes == spelling(class) }
+  claim every _, name in @emitted { syntax.is_one_word(name.bytes) }
   claim every class, name in @emitted {
     every other_class, other_name in @emitted { class == other_class or name != other_name }
   }
@@ -50,6 +54,8 @@ pub fn Names.new() -> Names { Names {} }
 
 // Lists a class, if it's new, and returns its emitted name.
 fn Names.add(edit self, class: LocalClass) -> Text {
+  proved require syntax.is_one_word(class.name.bytes)
+
   claim @emitted.get(class) == result
   claim every other: LocalClass {
     other == class or @emitted.get(other) == (old @emitted).get(other)

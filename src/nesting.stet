@@ -85,7 +85,8 @@ fn with_suffix(take parent: Selector, suffix: Str) -> Selector {
 
   edit parts = parent.compounds[parent.compounds.size - 1].parts
   match edit parts[parts.size - 1] {
-    :local_class(name) | :global_class(name) | :id(name) | :element(name) => name.add(suffix)
+    :local_class(name) => name = selectors.local_name("{name}{suffix}")
+    :global_class(name) | :id(name) | :element(name) => name.add(suffix)
     else => fail Invalid { why: "`&{suffix}` needs a parent that ends with a name" }
   }
 

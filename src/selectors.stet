@@ -16,13 +16,21 @@ pub table Combinator | symbol: Str {
   later_sibling      | "~"
 }
 
+// White space would split an emitted name in a class attribute, and the second half could be
+// another component's class.
+pub type LocalName = Text where syntax.has_no_space(it)
+
+pub fn local_name(name: Str) -> LocalName fails Invalid {
+  LocalName.of(name) else fail Invalid { why: "white space would split a class in two" }
+}
+
 // Names are held without their escapes, so each has only one spelling.
 pub type Part =
   | parent(Text)  // `&`, with what follows it in `&-active`
   | universal
   | element(Text)
   | id(Text)
-  | local_class(Text)
+  | local_class(LocalName)
   | global_class(Text)
   | attribute(Attribute)
   | pseudo(Pseudo)
@@ -113,7 +121,7 @@ fn read_part(edit input: Scanner, is_first: Bool, scope: Scope) -> Part {
   if input.eat(":") { return :pseudo(read_pseudo(edit input, scope)) }
   if input.eat(".") {
     name = read_identifier(edit input, "a class name")
-    return if scope == :local { :local_class(name) } else { :global_class(name) }
+    return if scope == :local { :local_class(local_name(name)) } else { :global_class(name) }
   }
 
   if not is_first {
@@ -236,7 +244,8 @@ fn write_part(part: Part) -> Text {
     :universal => "*"
     :element(name) => identifier(name)
     :id(name) => "#{identifier(name)}"
-    :local_class(name) | :global_class(name) => ".{identifier(name)}"
+    :local_class(name) => ".{identifier(name)}"
+    :global_class(name) => ".{identifier(name)}"
     :attribute(attribute) => {
       if attribute.flag is some(flag) { "[{attribute.test} {flag}]" } else { "[{attribute.test}]" }
     }

@@ -7,6 +7,17 @@ pub data Invalid { why: Text }
 
 pub const spaces = ascii_set(" \t\n\r\u{c}")
 
+pub fn has_no_space(text: Str) -> Bool {
+  claim result == is_one_word(text.bytes)
+
+  not text.bytes.any(byte => spaces.has(byte))
+}
+
+// These are the characters at which HTML splits a class attribute.
+pub spec fn is_one_word(text: [u8]) -> Bool {
+  every byte in text { byte is not ' ' | '\t' | '\n' | '\r' | 0x0c }
+}
+
 // Skips white space, and returns whether there was any.
 pub fn skip_spaces(edit input: Scanner) -> Bool { not input.eat_while(spaces).is_empty() }
 
@@ -70,7 +81,7 @@ fn read_escape(edit input: Scanner) -> Char {
 
   c = input.next() else fail Invalid { why: "a backslash has nothing to escape" }
   if is_line_break(c) { fail Invalid { why: "a backslash has nothing to escape" } }
-  c
+  if Int(c) == 0 { '\u{fffd}' } else { c }
 }
 
 fn is_line_break(c: Char) -> Bool { c is '\n' | '\r' | '\u{c}' }
