@@ -143,5 +143,8 @@ fn read_condition(edit input: Scanner) -> Text {
 
   inside = syntax.read_parenthesized(edit input)
   if inside.is_empty() { fail Invalid { why: "a condition is empty" } }
+
+  // After an escaped or quoted colon, the space means something.
+  if inside.has('\\') or inside.has('"') or inside.has('\'') { return "({inside})" }
   "({inside.replace(": ", ":")})"
 }

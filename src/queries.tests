@@ -21,6 +21,12 @@ test nested {
   ["print, all"]                            => "always"
 }
 
+test "a space is kept after a colon that's escaped or quoted" {
+  // Without its space, the first would open a comment that takes the rest of the sheet.
+  condition = each(`(a\: url(/*))`, `(a:"b: c")`, `(a:'b: c')`)
+  expect nested([condition]) == condition
+}
+
 test "a malformed query is refused" {
   text = each(
     "",

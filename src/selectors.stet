@@ -183,6 +183,9 @@ fn read_pseudo(edit input: Scanner, scope: Scope) -> Pseudo {
 
   if not input.eat("(") { return pseudo }
 
+  // A browser would read an address here, and end it at a `)` even inside quotes.
+  if name == "url" { fail Invalid { why: "`url(` can't be in a selector" } }
+
   arguments = arguments_of(pseudo.name)
   match arguments {
     :other => return Pseudo { ..pseudo, argument: syntax.read_parenthesized(edit input) }

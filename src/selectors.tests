@@ -54,6 +54,15 @@ test "a malformed selector is refused" {
   expect parse(text) fails Invalid { .. }
 }
 
+test "a pseudo-class can't open an address, whose quotes would hide a rule" {
+  name = each("url", ":URL", `\75rl`)
+  expect parse("a:{name}" + `(x"){}b{color:red}")`) fails Invalid { .. }
+}
+
+test "a name and a combinator never spell the end of an HTML comment" {
+  expect rewritten("-- > a, .-- > b") == `\-->a,.\-->b`
+}
+
 test "parentheses nest 256 deep, and no deeper" {
   deepest = "{":not(".repeat(256)}a{")".repeat(256)}"
   expect rewritten(deepest) == deepest

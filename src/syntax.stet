@@ -100,7 +100,8 @@ pub fn read_identifier(edit input: Scanner, wanted: Str) -> Text {
 
 // Writes a name so that CSS reads it back as one identifier.
 pub fn identifier(name: Str) -> Text {
-  if name == "-" { return "\\-" }
+  // Before a `>`, two dashes would be read as the end of an HTML comment.
+  if name is "-" | "--" { return "\\{name}" }
 
   var written = ""
   for c in name.chars {
