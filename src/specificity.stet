@@ -10,14 +10,105 @@ Specificity is Ordered
 // Some browsers stop counting here, so beyond it, selectors may tie that shouldn't.
 const largest_reliable_count = 254
 
+// Specificity as the standard counts it, for claims.
+pub spec data Weight { ids: Int, classes: Int, elements: Int }
+
+pub spec fn weight(selector: Selector) -> Weight {
+  Weight {
+    ids: selector.compounds.sum(each => each.parts.sum(part => part_weight(part).ids)),
+    classes: selector.compounds.sum(each => each.parts.sum(part => part_weight(part).classes)),
+    elements: selector.compounds.sum(each => each.parts.sum(part => part_weight(part).elements)),
+  }
+}
+
+spec fn part_weight(part: Part) -> Weight {
+  match part {
+    :id(_) => Weight { ids: 1, classes: 0, elements: 0 }
+    :local_class(_) | :global_class(_) | :attribute(_) => Weight { ids: 0, classes: 1, elements: 0 }
+    :element(_) => Weight { ids: 0, classes: 0, elements: 1 }
+    :pseudo(pseudo) if pseudo.name != ":where" => {
+      pseudo_weight(pseudo.name, heaviest(pseudo.selectors, pseudo.selectors.size))
+    }
+    else => Weight { ids: 0, classes: 0, elements: 0 }
+  }
+}
+
+spec fn pseudo_weight(name: Str, inside: Weight) -> Weight {
+  if name is ":is" | ":not" | ":has" { return inside }
+  if name == "::slotted" { return Weight { ..inside, elements: inside.elements + 1 } }
+  if name is ":nth-child" | ":nth-last-child" | ":host" | ":host-context" {
+    return Weight { ..inside, classes: inside.classes + 1 }
+  }
+
+  if name.starts_with("::") or name is ":before" | ":after" | ":first-line" | ":first-letter" {
+    return Weight { ids: 0, classes: 0, elements: 1 }
+  }
+
+  Weight { ids: 0, classes: 1, elements: 0 }
+}
+
+// The greatest weight among the first `count` arguments.
+spec fn heaviest(arguments: [Selector], count: Int) -> Weight {
+  if not (0 < count <= arguments.size) { return Weight { ids: 0, classes: 0, elements: 0 } }
+  heavier(heaviest(arguments, count - 1), weight(arguments[count - 1]))
+}
+
+spec fn heavier(a: Weight, b: Weight) -> Weight {
+  if a.ids != b.ids {
+    return if a.ids > b.ids { a } else { b }
+  }
+
+  if a.classes != b.classes {
+    return if a.classes > b.classes { a } else { b }
+  }
+
+  if a.elements > b.elements { a } else { b }
+}
+
+// An unknown specificity is never wrong, since it ties with every other.
+pub spec fn agrees(found: Specificity?, exact: Weight) -> Bool {
+  found is not some(known)
+    or (known.ids == exact.ids
+      and known.classes == exact.classes
+      and known.elements == exact.elements)
+}
+
 // Returns none if browsers may not agree on it.
 pub fn of(selector: Selector) -> Specificity? {
+  claim agrees(result, weight(selector))
+
   var total = Specificity {}
-  for compound in selector.compounds {
-    for part in compound.parts { total = total.plus(try of_part(part)) }
+  for done, compound in selector.compounds {
+    invariant total.ids
+      == selector.compounds[..done].sum(each => each.parts.sum(part => part_weight(part).ids))
+    invariant total.classes
+      == selector.compounds[..done].sum(each => each.parts.sum(part => part_weight(part).classes))
+    invariant total.elements
+      == selector.compounds[..done].sum(each => each.parts.sum(part => part_weight(part).elements))
+
+    total = total.plus(try of_parts(compound.parts))
   }
 
   if max(total.ids, max(total.classes, total.elements)) > largest_reliable_count { return none }
+  total
+}
+
+fn of_parts(parts: [Part]) -> Specificity? {
+  claim if result is some(total) {
+    total.ids == parts.sum(part => part_weight(part).ids)
+      and total.classes == parts.sum(part => part_weight(part).classes)
+      and total.elements == parts.sum(part => part_weight(part).elements)
+  }
+
+  var total = Specificity {}
+  for done, part in parts {
+    invariant total.ids == parts[..done].sum(each => part_weight(each).ids)
+    invariant total.classes == parts[..done].sum(each => part_weight(each).classes)
+    invariant total.elements == parts[..done].sum(each => part_weight(each).elements)
+
+    total = total.plus(try of_part(part))
+  }
+
   total
 }
 
@@ -33,6 +124,8 @@ const one_class = Specificity { classes: 1 }
 const one_element = Specificity { elements: 1 }
 
 fn of_part(part: Part) -> Specificity? {
+  claim agrees(result, part_weight(part))
+
   match part {
     :universal => Specificity {}
     :element(_) => one_element
@@ -44,6 +137,8 @@ fn of_part(part: Part) -> Specificity? {
 }
 
 fn of_pseudo(pseudo: Pseudo) -> Specificity? {
+  claim agrees(result, part_weight(:pseudo(pseudo)))
+
   match pseudo.name {
     ":where" => Specificity {}
     ":not" | ":has" => highest(pseudo.selectors)
@@ -65,8 +160,12 @@ fn of_pseudo(pseudo: Pseudo) -> Specificity? {
 }
 
 fn highest(arguments: [Selector]) -> Specificity? {
+  claim agrees(result, heaviest(arguments, arguments.size))
+
   var found = Specificity {}
-  for argument in arguments {
+  for done, argument in arguments {
+    invariant agrees(found, heaviest(arguments, done))
+
     each = try of(argument)
     if each > found { found = each }
   }

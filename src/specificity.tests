@@ -25,6 +25,10 @@ test counts {
   ":host(.a) ::slotted(p)"        => "0,2,2"
   ":is(a, #b:-moz-focusring)"     => "unknown"
   ":not(:-webkit-any(a, #b))"     => "unknown"
+  ":not(#a, .b.c, d)"             => "1,0,0"
+  ":nth-last-child(1 of #a)"      => "1,1,0"
+  ":host-context(a) :dir(rtl)"    => "0,2,1"
+  "a::part(b):state(c)"           => "0,1,2"
   "::view-transition-old(*)"      => "unknown"
 }
 

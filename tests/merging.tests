@@ -49,6 +49,28 @@ test "every selector in a list counts, and so does one of unknown specificity" {
   expect is_left_alone(["a top:0", ":-webkit-any(b) top:1px", "#c top:0"])
 }
 
+test "specificity is that of the whole selector, once its parents are filled in" {
+  (outer, inner, rival) = each(
+    ("a b", "&", "i > p"),
+    (".a", "p", "i.b"),
+    ("a", "> b ~ #c", "#d i p"),
+    ("#a", ".b &", "#c.d"),
+    (".a", "& + &", ".b.c"),
+    (".a", "&-b", "[c]"),
+    (".a b", "p&", ".c i i"),
+    ("a, #b", "p", "#c i"),
+    ("a, #b", "p:not(&)", "#c i"),
+    ("#a", "p:where(&)", "i"),
+    (":global(.a .b)", "p", ".c.d i"),
+  )
+
+  nested = rule(outer, [rule(inner, [set("top", 1)])])
+  tied = rule(rival, [set("top", 0)])
+  heavier = rule("{rival} u", [set("top", 0)])
+  expect css_of([tied, nested, tied]) == css_of([tied]) + css_of([nested]) + css_of([tied])
+  expect css_of([heavier, nested, heavier]) == css_of([heavier]) + css_of([nested])
+}
+
 test "a selector that has joined a group counts when the group moves, and where it lands" {
   css = merged(["a top:0", "#b top:0", "#c top:1px", "#d top:0"])
   expect css == `a,#b{top:0}#c{top:1px}#d{top:0}`
