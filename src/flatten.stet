@@ -86,8 +86,8 @@ fn Flattened.inside_rule(edit self, written: Str, outer: Context) -> Context fai
   }
 
   emitted = expanded.map(selector => {
-    var renamed = copy selector
-    @names.rename(edit renamed, outer.component)
+    @names.add_classes(selector, outer.component)
+    renamed = names.renamed(selector, outer.component)
     FlatSelector {
       text: selectors.write(renamed),
       specificity: specificity.of(renamed),

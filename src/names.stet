@@ -1,6 +1,6 @@
 // Gives local classes their emitted names.
 
-import ./selectors { Selector }
+import ./selectors { Compound, LocalName, Part, Pseudo, Selector }
 import ./syntax
 
 pub type ComponentName = Text where is_component_name(it)
@@ -52,30 +52,140 @@ pub type Names { pub readonly emitted: Map<LocalClass, Text> = Map() }
 
 pub fn Names.new() -> Names { Names {} }
 
-// Lists a class, if it's new, and returns its emitted name.
-fn Names.add(edit self, class: LocalClass) -> Text {
-  proved require syntax.is_one_word(class.name.bytes)
-
-  claim @emitted.get(class) == result
-  claim every other: LocalClass {
-    other == class or @emitted.get(other) == (old @emitted).get(other)
-  }
-
-  name = "{class.component}__{class.name}"
-  @emitted[class] = name
-  name
+// Whether a selector has this local class, at any depth.
+pub spec fn has_class(selector: Selector, name: Text) -> Bool {
+  any compound in selector.compounds { compound_has_class(compound, name) }
 }
 
-// Replaces each of a selector's local classes with its emitted name.
-pub fn Names.rename(edit self, edit selector: Selector, component: ComponentName) {
-  // allow(may-not-terminate): it only goes down into a selector's parentheses.
-  for edit compound in selector.compounds {
-    for edit part in compound.parts {
-      if part is :local_class(name) {
-        part = :global_class(@add(LocalClass { component, name }))
-      } else if edit part is :pseudo(pseudo) {
-        for edit inner in pseudo.selectors { @rename(edit inner, component) }
-      }
+spec fn compound_has_class(compound: Compound, name: Text) -> Bool {
+  any part in compound.parts { part_has_class(part, name) }
+}
+
+spec fn part_has_class(part: Part, name: Text) -> Bool {
+  match part {
+    :local_class(own) => own == name
+    :pseudo(pseudo) => any inner in pseudo.selectors { has_class(inner, name) }
+    else => false
+  }
+}
+
+// Lists those of a selector's local classes that are new.
+pub fn Names.add_classes(edit self, selector: Selector, component: ComponentName) {
+  claim every class: LocalClass {
+    @emitted.has(class)
+      == ((old @emitted).has(class)
+        or class.component == component and has_class(selector, class.name))
+  }
+
+  for done, compound in selector.compounds {
+    invariant every class: LocalClass {
+      @emitted.has(class)
+        == ((old @emitted).has(class)
+          or class.component == component
+            and any at in 0..done { compound_has_class(selector.compounds[at], class.name) })
     }
+
+    spec before = @emitted
+    for next, part in compound.parts {
+      invariant every class: LocalClass {
+        @emitted.has(class)
+          == (before.has(class)
+            or class.component == component
+              and any at in 0..next { part_has_class(compound.parts[at], class.name) })
+      }
+
+      @add_part(part, component)
+    }
+  }
+}
+
+fn Names.add_part(edit self, part: Part, component: ComponentName) {
+  claim every class: LocalClass {
+    @emitted.has(class)
+      == ((old @emitted).has(class)
+        or class.component == component and part_has_class(part, class.name))
+  }
+
+  if part is :local_class(name) {
+    @emitted[LocalClass { component, name }] = emitted_name(component, name)
+  } else if part is :pseudo(pseudo) {
+    for done, inner in pseudo.selectors {
+      invariant every class: LocalClass {
+        @emitted.has(class)
+          == ((old @emitted).has(class)
+            or class.component == component
+              and any at in 0..done { has_class(pseudo.selectors[at], class.name) })
+      }
+
+      @add_classes(inner, component)
+    }
+  }
+}
+
+fn emitted_name(component: ComponentName, name: LocalName) -> Text {
+  claim result.bytes == spelling(LocalClass { component, name })
+  claim syntax.is_one_word(result.bytes)
+
+  "{component}__{name}"
+}
+
+// Whether each local class has become its emitted name, and nothing else has changed.
+pub spec fn is_renamed(emitted: Selector, written: Selector, component: ComponentName) -> Bool {
+  emitted.compounds.size == written.compounds.size and every at, compound in written.compounds {
+    is_compound_renamed(emitted.compounds[at], compound, component)
+  }
+}
+
+spec fn is_compound_renamed(
+  emitted: Compound,
+  written: Compound,
+  component: ComponentName,
+) -> Bool {
+  emitted.combinator == written.combinator
+    and emitted.parts.size == written.parts.size
+    and every at, part in written.parts { is_part_renamed(emitted.parts[at], part, component) }
+}
+
+spec fn is_part_renamed(emitted: Part, written: Part, component: ComponentName) -> Bool {
+  match written {
+    :local_class(name) => {
+      emitted is :global_class(class) and class.bytes == spelling(LocalClass { component, name })
+    }
+    :pseudo(pseudo) => {
+      emitted is :pseudo(other)
+        and other.name == pseudo.name
+        and other.argument == pseudo.argument
+        and other.selectors.size == pseudo.selectors.size
+        and every at, inner in pseudo.selectors {
+          is_renamed(other.selectors[at], inner, component)
+        }
+    }
+    else => emitted == written
+  }
+}
+
+pub fn renamed(selector: Selector, component: ComponentName) -> Selector {
+  claim is_renamed(result, selector, component)
+
+  Selector { compounds: selector.compounds.map(compound => renamed_compound(compound, component)) }
+}
+
+fn renamed_compound(compound: Compound, component: ComponentName) -> Compound {
+  claim is_compound_renamed(result, compound, component)
+
+  parts = compound.parts.map(part => renamed_part(part, component))
+  Compound { combinator: compound.combinator, parts }
+}
+
+fn renamed_part(part: Part, component: ComponentName) -> Part {
+  claim is_part_renamed(result, part, component)
+
+  match part {
+    :local_class(name) => :global_class(emitted_name(component, name))
+    :pseudo(pseudo) => {
+      inner = pseudo.selectors.map(selector => renamed(selector, component))
+      :pseudo(Pseudo { name: pseudo.name, argument: pseudo.argument, selectors: inner })
+    }
+    else => part
   }
 }
