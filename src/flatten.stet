@@ -5,7 +5,7 @@ import ./flat { Declaration, FlatRule, FlatSelector }
 import ./names { ComponentName, Names }
 import ./nesting
 import ./portability
-import ./queries { Query }
+import ./queries { Device, Query, any_holds }
 import ./selectors { Selector }
 import ./specificity
 import ./syntax
@@ -61,7 +61,9 @@ fn Flattened.add_items(edit self, items: [Item], context: Context, edit body: Li
       :mixin(inner) => @add_items(inner, context, edit body)
       :rule(written, inner) => {
         @end_body(context, edit body)
-        @add_block(inner, @inside_rule(written, context))
+        inside = inside_rule(written, context)
+        for selector in inside.selectors { @names.add_classes(selector, context.component) }
+        @add_block(inner, inside)
       }
       :media(written, inner) => {
         @end_body(context, edit body)
@@ -80,25 +82,55 @@ fn Flattened.end_body(edit self, context: Context, edit body: List<Declaration>)
   }
 }
 
-fn Flattened.inside_rule(edit self, written: Str, outer: Context) -> Context fails Problem {
+fn inside_rule(written: Str, outer: Context) -> Context fails Problem {
+  claim if succeeds {
+    result.component == outer.component and result.media == outer.media
+  }
+
+  claim if succeeds {
+    result.selectors == nesting.expand(selectors.parse(written), outer.selectors)
+  }
+
+  claim if succeeds {
+    result.emitted.size == result.selectors.size and every at, selector in result.selectors {
+      result.emitted[at] == emit(selector, outer.component)
+    }
+  }
+
   expanded = nesting.expand(selectors.parse(written), outer.selectors) catch e {
     fail outer.problem(:selector, written, e.why)
   }
 
-  emitted = expanded.map(selector => {
-    @names.add_classes(selector, outer.component)
-    renamed = names.renamed(selector, outer.component)
-    FlatSelector {
-      text: selectors.write(renamed),
-      specificity: specificity.of(renamed),
-      is_portable: portability.is_portable(renamed),
-    }
-  })
-
+  emitted = expanded.map(selector => emit(selector, outer.component))
   Context { component: outer.component, selectors: expanded, emitted, media: outer.media }
 }
 
+fn emit(selector: Selector, component: ComponentName) -> FlatSelector {
+  // What the merge is told is true of the very selector that's written in the sheet.
+  claim if names.renamed(selector, component) returns tree {
+    names.is_renamed(tree, selector, component)
+      and result.text == selectors.write(tree)
+      and specificity.agrees(result.specificity, specificity.weight(tree))
+      and result.is_portable == portability.is_portable(tree)
+  }
+
+  renamed = names.renamed(selector, component)
+  FlatSelector {
+    text: selectors.write(renamed),
+    specificity: specificity.of(renamed),
+    is_portable: portability.is_portable(renamed),
+  }
+}
+
 fn inside_media(written: Str, outer: Context) -> Context fails Problem {
+  claim if succeeds { result == Context { ..outer, media: result.media } }
+  claim if succeeds {
+    every device: Device {
+      any_holds(result.media, device)
+        == (any_holds(outer.media, device) and any_holds(queries.parse(written), device))
+    }
+  }
+
   inner = queries.parse(written) catch e { fail outer.problem(:media, written, e.why) }
   Context { ..outer, media: queries.combine(outer.media, inner) }
 }
