@@ -87,6 +87,17 @@ pub fn compile(components: [Component]) -> Sheet fails Problem {
     }
   }
 
+  // The map has every local class and nothing else, each under the name that its selectors get.
+  claim if succeeds {
+    every class: LocalClass {
+      result.names.has(class) == flatten.is_declared(class, components)
+    }
+  }
+
+  claim if succeeds {
+    every class, name in result.names { name.bytes == names.spelling(class) }
+  }
+
   // In a class attribute, each name is one class, so no part of it can be another's.
   claim if succeeds {
     every _, name in result.names { syntax.is_one_word(name.bytes) }

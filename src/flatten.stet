@@ -2,13 +2,15 @@
 
 import ../nested_css { Component, Item, Problem, Subject }
 import ./flat { Declaration, FlatRule, FlatSelector }
-import ./names { ComponentName, Names }
+import ./names { ComponentName, LocalClass, Names }
 import ./nesting
 import ./portability
 import ./queries { Device, Query, any_holds }
 import ./selectors { Selector }
 import ./specificity
 import ./syntax
+
+part flatten_spec
 
 pub data Flattened { rules: List<FlatRule>, names: Names }
 
@@ -22,8 +24,18 @@ type Context {
 }
 
 pub fn flatten(components: [Component]) -> Flattened fails Problem {
+  claim if succeeds {
+    every class: LocalClass {
+      result.names.emitted.has(class) == is_declared(class, components)
+    }
+  }
+
   var flattened = Flattened { rules: [], names: Names.new() }, seen = Set<Str>()
-  for component in components {
+  for done, component in components {
+    invariant every class: LocalClass {
+      flattened.names.emitted.has(class) == any at in 0..done { declares(components[at], class) }
+    }
+
     name = ComponentName.of(component.name) else fail bad_name(
       component,
       "it has to be letters, digits, `-` and `_`, with no `__` and no `_` at the end",
@@ -46,29 +58,52 @@ fn Context.problem(self, subject: Subject, text: Str, why: Str) -> Problem {
 }
 
 fn Flattened.add_block(edit self, items: [Item], context: Context) fails Problem {
+  claim if succeeds {
+    gains_classes(@names, old @names, items, items.size, context)
+  }
+
   var body = List<Declaration>()
   @add_items(items, context, edit body)
   @end_body(context, edit body)
 }
 
-// A nested rule ends the body so far, and the declarations after it start another. Putting them
-// all in one would move them past the nested rule's.
 fn Flattened.add_items(edit self, items: [Item], context: Context, edit body: List<Declaration>)
     fails Problem {
-  for item in items {
-    match item {
-      :declaration(declaration) => body.push(checked(declaration, context))
-      :mixin(inner) => @add_items(inner, context, edit body)
-      :rule(written, inner) => {
-        @end_body(context, edit body)
-        inside = inside_rule(written, context)
-        for selector in inside.selectors { @names.add_classes(selector, context.component) }
-        @add_block(inner, inside)
-      }
-      :media(written, inner) => {
-        @end_body(context, edit body)
-        @add_block(inner, inside_media(written, context))
-      }
+  claim if succeeds {
+    gains_classes(@names, old @names, items, items.size, context)
+  }
+
+  for done, item in items {
+    invariant gains_classes(@names, old @names, items, done, context)
+
+    @add_item(item, context, edit body)
+  }
+}
+
+// A nested rule ends the body so far, and the declarations after it start another. Putting them
+// all in one would move them past the nested rule's.
+fn Flattened.add_item(edit self, item: Item, context: Context, edit body: List<Declaration>)
+    fails Problem {
+  claim if succeeds {
+    every class: LocalClass {
+      @names.emitted.has(class)
+        == ((old @names).emitted.has(class)
+          or class.component == context.component and item_has_class(item, context, class.name))
+    }
+  }
+
+  match item {
+    :declaration(declaration) => body.push(checked(declaration, context))
+    :mixin(inner) => @add_items(inner, context, edit body)
+    :rule(written, inner) => {
+      @end_body(context, edit body)
+      inside = inside_rule(written, context)
+      @names.add_classes(inside.selectors, context.component)
+      @add_block(inner, inside)
+    }
+    :media(written, inner) => {
+      @end_body(context, edit body)
+      @add_block(inner, inside_media(written, context))
     }
   }
 }

@@ -69,8 +69,27 @@ spec fn part_has_class(part: Part, name: Text) -> Bool {
   }
 }
 
-// Lists those of a selector's local classes that are new.
-pub fn Names.add_classes(edit self, selector: Selector, component: ComponentName) {
+// Lists those of the selectors' local classes that are new.
+pub fn Names.add_classes(edit self, list: [Selector], component: ComponentName) {
+  claim every class: LocalClass {
+    @emitted.has(class)
+      == ((old @emitted).has(class)
+        or class.component == component
+          and any selector in list { has_class(selector, class.name) })
+  }
+
+  for done, selector in list {
+    invariant every class: LocalClass {
+      @emitted.has(class)
+        == ((old @emitted).has(class)
+          or class.component == component and any at in 0..done { has_class(list[at], class.name) })
+    }
+
+    @add_selector(selector, component)
+  }
+}
+
+fn Names.add_selector(edit self, selector: Selector, component: ComponentName) {
   claim every class: LocalClass {
     @emitted.has(class)
       == ((old @emitted).has(class)
@@ -109,16 +128,7 @@ fn Names.add_part(edit self, part: Part, component: ComponentName) {
   if part is :local_class(name) {
     @emitted[LocalClass { component, name }] = emitted_name(component, name)
   } else if part is :pseudo(pseudo) {
-    for done, inner in pseudo.selectors {
-      invariant every class: LocalClass {
-        @emitted.has(class)
-          == ((old @emitted).has(class)
-            or class.component == component
-              and any at in 0..done { has_class(pseudo.selectors[at], class.name) })
-      }
-
-      @add_classes(inner, component)
-    }
+    @add_classes(pseudo.selectors, component)
   }
 }
 

@@ -2,7 +2,7 @@ test "local classes are renamed at any depth, and each is listed once" {
   var names = Names.new()
   written = `.a:global(.b) #c:not(.d, :has(.a)) [class=".e"]`
   parsed = selectors.parse(written)
-  names.add_classes(parsed[0], "card")
+  names.add_classes(parsed, "card")
   expect selectors.write(renamed(parsed[0], "card"))
     == `.card__a.b #c:not(.card__d,:has(.card__a)) [class=".e"]`
   listed = names.emitted.map((class, name) => "{class.component} {class.name} {name}")
