@@ -12,6 +12,19 @@ pub data FlatRule { media: Text?, selectors: List<FlatSelector>, body: List<Decl
 
 pub fn FlatRule.is_portable(self) -> Bool { @selectors.all(selector => selector.is_portable) }
 
+// A declaration and where it applies, for claims.
+pub spec data Entry { media: Text?, selectors: List<FlatSelector>, declaration: Declaration }
+
+// All of the rules' declarations, in order.
+pub spec fn entries(rules: [FlatRule]) -> [Entry] {
+  last = rules.last() else return []
+  entries(rules[..rules.size - 1]) + body_entries(last.media, last.selectors, last.body)
+}
+
+pub spec fn body_entries(media: Text?, selectors: [FlatSelector], body: [Declaration]) -> [Entry] {
+  body.map(declaration => Entry { media, selectors, declaration })
+}
+
 // Neighbors with the same media conditions share a block.
 pub fn write(rules: [FlatRule]) -> Text {
   var css = ""

@@ -1,7 +1,7 @@
 // Turns components into a list of flat rules, with the declarations in the order they were written.
 
 import ../nested_css { Component, Item, Problem, Subject }
-import ./flat { Declaration, FlatRule, FlatSelector }
+import ./flat { Declaration, Entry, FlatRule, FlatSelector }
 import ./names { ComponentName, LocalClass, Names }
 import ./nesting
 import ./portability
@@ -30,8 +30,11 @@ pub fn flatten(components: [Component]) -> Flattened fails Problem {
     }
   }
 
+  claim if succeeds { flat.entries(result.rules) == written_entries(components) }
+
   var flattened = Flattened { rules: [], names: Names.new() }, seen = Set<Str>()
   for done, component in components {
+    invariant flat.entries(flattened.rules) == written_entries(components[..done])
     invariant every class: LocalClass {
       flattened.names.emitted.has(class) == any at in 0..done { declares(components[at], class) }
     }
@@ -62,6 +65,10 @@ fn Flattened.add_block(edit self, items: [Item], context: Context) fails Problem
     gains_classes(@names, old @names, items, items.size, context)
   }
 
+  claim if succeeds {
+    flat.entries(@rules) == flat.entries(old @rules) + entries_in(items, items.size, context)
+  }
+
   var body = List<Declaration>()
   @add_items(items, context, edit body)
   @end_body(context, edit body)
@@ -73,7 +80,14 @@ fn Flattened.add_items(edit self, items: [Item], context: Context, edit body: Li
     gains_classes(@names, old @names, items, items.size, context)
   }
 
+  claim if succeeds {
+    @so_far(body, context)
+      == (old self).so_far(old body, context) + entries_in(items, items.size, context)
+  }
+
   for done, item in items {
+    invariant @so_far(body, context)
+      == (old self).so_far(old body, context) + entries_in(items, done, context)
     invariant gains_classes(@names, old @names, items, done, context)
 
     @add_item(item, context, edit body)
@@ -90,6 +104,10 @@ fn Flattened.add_item(edit self, item: Item, context: Context, edit body: List<D
         == ((old @names).emitted.has(class)
           or class.component == context.component and item_has_class(item, context, class.name))
     }
+  }
+
+  claim if succeeds {
+    @so_far(body, context) == (old self).so_far(old body, context) + item_entries(item, context)
   }
 
   match item {
@@ -109,6 +127,8 @@ fn Flattened.add_item(edit self, item: Item, context: Context, edit body: List<D
 }
 
 fn Flattened.end_body(edit self, context: Context, edit body: List<Declaration>) {
+  claim body.is_empty() and flat.entries(@rules) == (old self).so_far(old body, context)
+
   declarations = replace(edit body, [])
   can_apply = not context.media.is_empty()
   if can_apply and not declarations.is_empty() {
@@ -172,6 +192,17 @@ fn inside_media(written: Str, outer: Context) -> Context fails Problem {
 
 // Returns a declaration in the one spelling that bodies are compared by.
 fn checked(written: Declaration, context: Context) -> Declaration fails Problem {
+  claim if succeeds {
+    result.is_important == written.is_important
+      and result.value == syntax.tidy(written.value)
+      and result.property
+        == if written.property.starts_with("--") {
+          written.property
+        } else {
+          written.property.lower_ascii()
+        }
+  }
+
   if context.selectors.is_empty() {
     fail context.problem(:property, written.property, "it isn't inside a rule")
   }

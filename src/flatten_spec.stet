@@ -59,3 +59,47 @@ spec fn gains_classes(
         or class.component == context.component and has_class(items, count, context, class.name))
   }
 }
+
+// Every declaration that can apply, in the order of the source, with the selectors and media
+// conditions around it.
+pub spec fn written_entries(components: [Component]) -> [Entry] {
+  last = components.last() else return []
+  context = top_context(last) else return []
+  written_entries(components[..components.size - 1])
+    + entries_in(last.items, last.items.size, context)
+}
+
+spec fn entries_in(items: [Item], count: Int, context: Context) -> [Entry] {
+  if not (0 < count <= items.size) { return [] }
+  entries_in(items, count - 1, context) + item_entries(items[count - 1], context)
+}
+
+spec fn item_entries(item: Item, outer: Context) -> [Entry] {
+  context = context_in(item, outer) else return []
+  match item {
+    :declaration(written) => {
+      if tidied(written, context) is some(declaration) {
+        applied([declaration], context)
+      } else {
+        []
+      }
+    }
+    :mixin(inner) | :media(_, inner) | :rule(_, inner) => entries_in(inner, inner.size, context)
+  }
+}
+
+spec fn applied(body: [Declaration], context: Context) -> [Entry] {
+  if body.size == 0 or context.media.is_empty() { return [] }
+  flat.body_entries(media_text(context), context.emitted, body)
+}
+
+fn media_text(context: Context) -> Text? { queries.write(context.media) }
+
+fn tidied(written: Declaration, context: Context) -> Declaration? {
+  checked(written, context) catch _ { return none }
+}
+
+// The declarations so far, including those of the body that hasn't ended.
+spec fn Flattened.so_far(self, body: [Declaration], context: Context) -> [Entry] {
+  flat.entries(@rules) + applied(body, context)
+}
