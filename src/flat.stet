@@ -25,23 +25,72 @@ pub spec fn body_entries(media: Text?, selectors: [FlatSelector], body: [Declara
   body.map(declaration => Entry { media, selectors, declaration })
 }
 
-// Neighbors with the same media conditions share a block.
+// The text of the first `count` rules, in order. Neighbors with the same media conditions share a
+// block.
+pub spec fn sheet_text(rules: [FlatRule], count: Int) -> [u8] {
+  if not (0 < count <= rules.size) { return [] }
+  sheet_text(rules, count - 1) + text_at(rules, count - 1)
+}
+
+spec fn text_at(rules: [FlatRule], at: Int) -> [u8] {
+  rule = rules.get(at) else return []
+  media = rule.media else return rule_text(rule)
+  is_first = at == 0 or rules[at - 1].media != media
+  is_last = at == rules.size - 1 or rules[at + 1].media != media
+  (if is_first { "@media ".bytes + media.bytes + ['{'] } else { [] })
+    + rule_text(rule)
+    + (if is_last { "}".bytes } else { [] })
+}
+
+spec fn rule_text(rule: FlatRule) -> [u8] {
+  rule.selectors.map(selector => selector.text.bytes).join(",")
+    + ['{']
+    + rule.body.map(declaration_text).join(";")
+    + ['}']
+}
+
+spec fn declaration_text(declaration: Declaration) -> [u8] {
+  declaration.property.bytes
+    + [':']
+    + (if declaration.value.size == 0 { " ".bytes } else { declaration.value.bytes })
+    + (if declaration.is_important { "!important".bytes } else { [] })
+}
+
 pub fn write(rules: [FlatRule]) -> Text {
+  claim result.bytes == sheet_text(rules, rules.size)
+
   var css = ""
-  for neighbors in rules.chunks_by(rule => rule.media) {
-    block = neighbors.map(write_rule).join("")
-    css.add(if neighbors[0].media is some(media) { "@media {media}\{{block}}" } else { block })
+  for at in 0..rules.size {
+    invariant css.bytes == sheet_text(rules, at)
+
+    css.add(write_at(rules, at))
   }
 
   css
 }
 
+fn write_at(rules: [FlatRule], at: Size) -> Text {
+  require at < rules.size
+
+  claim result.bytes == text_at(rules, at)
+
+  var text = write_rule(rules[at])
+  media = rules[at].media else return text
+  if rules.get(at - 1)?.media != media { text = "@media {media}\{{text}" }
+  if rules.get(at + 1)?.media != media { text.push('}') }
+  text
+}
+
 fn write_rule(rule: FlatRule) -> Text {
+  claim result.bytes == rule_text(rule)
+
   selectors = rule.selectors.map(selector => selector.text[..]).join(",")
   "{selectors}\{{rule.body.map(write_declaration).join(";")}}"
 }
 
 fn write_declaration(declaration: Declaration) -> Text {
+  claim result.bytes == declaration_text(declaration)
+
   // Older browsers drop an empty custom property unless it has a space.
   value = if declaration.value.is_empty() { " " } else { declaration.value[..] }
   "{declaration.property}:{value}{if declaration.is_important { "!important" } else { "" }}"
