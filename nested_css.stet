@@ -81,6 +81,19 @@ Problem is Shown {
 
 // Compiles components into one sheet. Where their rules tie, a later component's wins.
 pub fn compile(components: [Component]) -> Sheet fails Problem {
+  // The CSS is the source's declarations, in their order but for merges that pass no competitor.
+  claim if succeeds {
+    any source: List<flat.FlatRule>, merged: merge.Merged {
+      flat.entries(source) == flatten.written_entries(components)
+        and merged.keeps_order(source)
+        and merged.keeps_bodies(source)
+        and merged.adds_nothing(source)
+        and merged.joins_only_portable(source)
+        and result.css.bytes == flat.sheet_text(merged.rules, merged.rules.size)
+    }
+  }
+
+  // No two classes share a name.
   claim if succeeds {
     every class, name in result.names {
       every other_class, other_name in result.names { class == other_class or name != other_name }

@@ -36,41 +36,52 @@ pub spec fn is_portable(rule: FlatRule) -> Bool {
 // `destinations` says which of the merged rules each of the original ones became.
 pub data Merged { rules: List<FlatRule>, destinations: List<Size> }
 
-pub fn merge(rules: [FlatRule]) -> Merged {
-  claim result.destinations.size == rules.size
-
-  // No declaration passes another that could set the same property at equal specificity.
-  claim every later in 0..rules.size {
+// No declaration passes another that could set the same property at equal specificity.
+pub spec fn Merged.keeps_order(self, rules: [FlatRule]) -> Bool {
+  @destinations.size == rules.size and every later in 0..rules.size {
     every earlier in 0..later {
       if could_compete(rules[earlier], rules[later]) {
-        result.destinations[earlier] <= result.destinations[later]
+        @destinations[earlier] <= @destinations[later]
       }
     }
   }
+}
 
-  // Every selector keeps its body and its media conditions.
-  claim every at, rule in rules {
-    destination = result.destinations[at]
-    destination < result.rules.size and includes(result.rules[destination], rule)
+// Every selector keeps its body and its media conditions.
+pub spec fn Merged.keeps_bodies(self, rules: [FlatRule]) -> Bool {
+  @destinations.size == rules.size and every at, rule in rules {
+    destination = @destinations[at]
+    destination < @rules.size and includes(@rules[destination], rule)
   }
+}
 
-  // No selector gains a body.
-  claim every destination, merged in result.rules {
+// No selector gains a body.
+pub spec fn Merged.adds_nothing(self, rules: [FlatRule]) -> Bool {
+  @destinations.size == rules.size and every destination, merged in @rules {
     every selector in merged.selectors {
       any at, rule in rules {
-        result.destinations[at] == destination and rule.selectors.has(selector)
+        @destinations[at] == destination and rule.selectors.has(selector)
       }
     }
   }
+}
 
-  // A selector that a browser might drop takes no other rule down with it.
-  claim every later in 0..rules.size {
+// A selector that a browser might drop takes no other rule down with it.
+pub spec fn Merged.joins_only_portable(self, rules: [FlatRule]) -> Bool {
+  @destinations.size == rules.size and every later in 0..rules.size {
     every earlier in 0..later {
-      if result.destinations[earlier] == result.destinations[later] {
+      if @destinations[earlier] == @destinations[later] {
         is_portable(rules[earlier]) and is_portable(rules[later])
       }
     }
   }
+}
+
+pub fn merge(rules: [FlatRule]) -> Merged {
+  claim result.keeps_order(rules)
+  claim result.keeps_bodies(rules)
+  claim result.adds_nothing(rules)
+  claim result.joins_only_portable(rules)
 
   places = plan(rules)
   var merged = empty_rules(rules, places)
