@@ -28,3 +28,9 @@ test "a selector that some browser would drop isn't portable" {
   )
   expect not is_portable(selectors.parse(text)[0])
 }
+
+test "one part that some browser would drop counts wherever it stands" {
+  part = each(":-moz-focusring", ":has(a)", ":user-invalid", "::-webkit-scrollbar", "[a=b s]")
+  place = each("% a", "a % b", "a > b%", "%::before", ":not(a, %)", ":not(% a)", ":not(a b%)")
+  expect not is_portable(selectors.parse(place.replace("%", part))[0])
+}

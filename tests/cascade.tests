@@ -159,7 +159,7 @@ fn random_components(seed: u64) -> List<Component> {
   ["m", "n"].map(name => Component { name, items: random_items(edit rng, 10, 0, false) })
 }
 
-test "the sheet styles every element as the source does" (seed: u64, browser: Browser) {
+fn expect_same_styles(seed: u64, browser: Browser) {
   components = random_components(seed)
   var source = List<Entry>()
   for component in components {
@@ -168,6 +168,20 @@ test "the sheet styles every element as the source does" (seed: u64, browser: Br
 
   sheet = browser.read_sheet(compile(components).css)
   for longhand in longhands { expect winners(sheet, longhand) == winners(source, longhand) }
+}
+
+test "the sheet styles every element as the source does" (seed: u64, browser: Browser) {
+  expect_same_styles(seed, browser)
+}
+
+// A quick run gives the test above only a few sheets.
+test "so do the first sixty sheets, in every run" {
+  seed = each(0..60)
+  expect_same_styles(u64(seed), Browser {
+    is_screen: seed % 2 == 0,
+    can_hover: seed % 3 > 0,
+    knows_odd: seed % 5 > 0,
+  })
 }
 
 fn add_classes(edit found: Set<Text>, items: [Item], component: Str) {

@@ -90,6 +90,11 @@ test "a selector that some browser would drop isn't merged, nor is its list spli
     == `a,b{top:0}::-moz-selection:hover{top:0}`
 }
 
+test "a nested rule isn't merged if some browser would drop its parent's selector" {
+  css = css_of([rule(":-moz-focusring", items_of(["b top:0"]))] + items_of(["a top:0"]))
+  expect css == `:-moz-focusring b{top:0}a{top:0}`
+}
+
 test "rules merge only under the same media conditions, however those were nested" {
   css = css_of([
     media("(a)", [media("(b)", items_of(["a top:0"]))]),
