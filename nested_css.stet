@@ -100,6 +100,13 @@ pub fn compile(components: [Component]) -> Sheet fails Problem {
     }
   }
 
+  // A class is known by its component's name, so two components with one name would share it.
+  claim if succeeds {
+    every later in 0..components.size {
+      every earlier in 0..later { components[earlier].name != components[later].name }
+    }
+  }
+
   // The map has every local class and nothing else, each under the name that its selectors get.
   claim if succeeds {
     every class: LocalClass {

@@ -32,8 +32,19 @@ pub fn flatten(components: [Component]) -> Flattened fails Problem {
 
   claim if succeeds { flat.entries(result.rules) == written_entries(components) }
 
+  claim if succeeds {
+    every later in 0..components.size {
+      every earlier in 0..later { components[earlier].name != components[later].name }
+    }
+  }
+
   var flattened = Flattened { rules: [], names: Names.new() }, seen = Set<Str>()
   for done, component in components {
+    invariant every later in 0..done {
+      seen.has(components[later].name)
+        and every earlier in 0..later { components[earlier].name != components[later].name }
+    }
+
     invariant flat.entries(flattened.rules) == written_entries(components[..done])
     invariant every class: LocalClass {
       flattened.names.emitted.has(class) == any at in 0..done { declares(components[at], class) }
