@@ -60,11 +60,7 @@ pub fn write(rules: [FlatRule]) -> Text {
   claim result.bytes == sheet_text(rules, rules.size)
 
   var css = ""
-  for at in 0..rules.size {
-    invariant css.bytes == sheet_text(rules, at)
-
-    css.add(write_at(rules, at))
-  }
+  for at in 0..rules.size { css.add(write_at(rules, at)) }
 
   css
 }

@@ -45,7 +45,6 @@ pub fn flatten(components: [Component]) -> Flattened fails Problem {
         and every earlier in 0..later { components[earlier].name != components[later].name }
     }
 
-    invariant flat.entries(flattened.rules) == written_entries(components[..done])
     invariant every class: LocalClass {
       flattened.names.emitted.has(class) == any at in 0..done { declares(components[at], class) }
     }
@@ -96,13 +95,7 @@ fn Flattened.add_items(edit self, items: [Item], context: Context, edit body: Li
       == (old self).so_far(old body, context) + entries_in(items, items.size, context)
   }
 
-  for done, item in items {
-    invariant @so_far(body, context)
-      == (old self).so_far(old body, context) + entries_in(items, done, context)
-    invariant gains_classes(@names, old @names, items, done, context)
-
-    @add_item(item, context, edit body)
-  }
+  for item in items { @add_item(item, context, edit body) }
 }
 
 // A nested rule ends the body so far, and the declarations after it start another. Putting them

@@ -78,15 +78,7 @@ pub fn Names.add_classes(edit self, list: [Selector], component: ComponentName) 
           and any selector in list { has_class(selector, class.name) })
   }
 
-  for done, selector in list {
-    invariant every class: LocalClass {
-      @emitted.has(class)
-        == ((old @emitted).has(class)
-          or class.component == component and any at in 0..done { has_class(list[at], class.name) })
-    }
-
-    @add_selector(selector, component)
-  }
+  for selector in list { @add_selector(selector, component) }
 }
 
 fn Names.add_selector(edit self, selector: Selector, component: ComponentName) {

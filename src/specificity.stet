@@ -102,9 +102,10 @@ fn of_parts(parts: [Part]) -> Specificity? {
 
   var total = Specificity {}
   for done, part in parts {
+    // Each of the three counts is added up by itself, and never carries into the next.
     invariant total.ids == parts[..done].sum(each => part_weight(each).ids)
-    invariant total.classes == parts[..done].sum(each => part_weight(each).classes)
-    invariant total.elements == parts[..done].sum(each => part_weight(each).elements)
+      and total.classes == parts[..done].sum(each => part_weight(each).classes)
+      and total.elements == parts[..done].sum(each => part_weight(each).elements)
 
     total = total.plus(try of_part(part))
   }
@@ -163,9 +164,7 @@ fn highest(arguments: [Selector]) -> Specificity? {
   claim agrees(result, heaviest(arguments, arguments.size))
 
   var found = Specificity {}
-  for done, argument in arguments {
-    invariant agrees(found, heaviest(arguments, done))
-
+  for argument in arguments {
     each = try of(argument)
     if each > found { found = each }
   }
