@@ -4,6 +4,7 @@
 - **What may a declaration pass?** SPEC.md says that it never moves past another that could set the same property at equal specificity. That's taken strictly: it holds even if the two have the same value, if only one is `!important`, or if their media conditions exclude each other. The one exception is the merge itself, where two equal bodies become one.
 - **Is there a text format?** SPEC.md speaks of typed lengths and colors, so components are Stet values, and a mixin is a list that a function can build. Only selectors, media queries and keywords are text.
 - **Whose nesting?** "Expands parent selectors" is read as in Sass: `.a, #b { & p {…} }` gives `.a p,#b p`, each with its own specificity. A browser's native nesting would give both the specificity of `#b p`.
+- **Should a merged rule have a size limit?** It has none. Chrome is remembered to ignore what follows about 8,192 simple selectors in one rule, which would break rule 1 for thousands of equal bodies. That hasn't been checked in a browser.
 
 ## Rules that must always hold
 1. Merging never changes how a page looks. A declaration never moves past another that could set the same property at equal specificity, shorthands included.
@@ -25,6 +26,6 @@
 - `:global(.card__root)` is allowed, and styles that component's class from outside.
 - Two components can't have the same name. Names that differ only in case are different, so a page mustn't be in quirks mode.
 - The media types are `all`, `screen` and `print`. `only` is dropped, and `not screen and (hover)` is written as `(not (hover)),print`, which needs Media Queries Level 4.
-- Selectors, queries and values can't hold comments, and selectors can't have namespaces. A value can't have `{`, `}` or `!` outside a string or an address.
+- Selectors, queries and values can't hold comments, and selectors can't have namespaces or a pseudo-class `:url(…)`. A value can't have `{`, `}` or `!` outside a string or an address.
 - A selector's parentheses nest at most 256 deep.
 - A length has six decimal places, and a zero keeps its unit. Opacity is rounded to 255ths.
