@@ -30,3 +30,16 @@ test "a rule at the top can't refer to a parent" {
 test "a suffix needs a name to lengthen" {
   expect nested([each(".a:hover", "[b]", "*", ".a, :not(.b)"), "&-x"]) fails Invalid { .. }
 }
+
+test "a pseudo-class that takes no list gets a selector for each parent" {
+  expect nested([".a, .b", ":host(&)"]) == ":host(.a),:host(.b)"
+  expect nested([".a, .b", "::slotted(&-x)"]) == "::slotted(.a-x),::slotted(.b-x)"
+  expect nested([".a, .b", ":host-context(&) p"]) == ":host-context(.a) p,:host-context(.b) p"
+  expect nested([".a, .b", ":host(:not(&))"]) == ":host(:not(.a,.b))"
+}
+
+test "a parent is refused in parentheses where it could never match" {
+  expect nested([".a::before", each("&&", ".b&", ":where(&)")]) fails Invalid { .. }
+  expect nested([".a .b, .c", ":host(&)"]) fails Invalid { .. }
+  expect nested([".a:has(b)", "p:has(&)"]) fails Invalid { .. }
+}
