@@ -1,0 +1,81 @@
+// Puts each kind of parent in each place for an `&`, and checks that no rule is silently lost. The
+// judge is a model of what browsers allow in parentheses, which shares no code with the package.
+
+import nested_css { Component, Item, compile, rule, set }
+
+// Whether a browser can use all that's in the parentheses of a list of selectors.
+fn is_usable(list: Str) -> Bool {
+  var open = List<Str>()
+  for at, byte in list.bytes {
+    if byte == '(' {
+      name = list[..at].cut_last(':').1 else panic("only a pseudo-class has parentheses")
+      if name == "has" and open.has("has") { return false }
+      open.push(name)
+    } else if byte == ')' {
+      _ = open.pop()
+    } else if open.last() is some(name) {
+      if ["::", ":after", ":first-line"].any(start => list[at..].starts_with(start)) {
+        return false
+      }
+
+      if name is "host" | "host-context" | "slotted" and byte is ',' | ' ' | '>' { return false }
+    }
+  }
+
+  true
+}
+
+const parents: List<Text> = [
+  "#a", "b:hover", "#c i", "#d>i", "#e:has(i)", "#f::before", "#g:after", "#h i:first-line",
+]
+
+// Each nested selector, and what it means for a single parent, `%`.
+const places: List<(Text, Text)> = [
+  ("&:focus", "%:focus"),
+  ("p &", "p %"),
+  ("p&", "p:is(%)"),
+  ("&&", "%:is(%)"),
+  (":not(&)", ":not(%)"),
+  (":where(p,&)", ":where(p,%)"),
+  (":has(>&)", ":has(>%)"),
+  (":has(p&)", ":has(p:is(%))"),
+  (":nth-child(1 of &)", ":nth-child(1 of %)"),
+  (":host(&)", ":host(%)"),
+  (":host-context(&) p", ":host-context(%) p"),
+  ("::slotted(&:focus)", "::slotted(%:focus)"),
+  (":is(:host(&))", ":is(:host(%))"),
+]
+
+const top = set("top", 0)
+
+// Returns the selectors of the one rule, or none if it's refused.
+fn selectors_of(item: Item) -> Text? {
+  sheet = compile([Component { name: "c", items: [item] }]) catch _ { return none }
+  sheet.css.trim_suffix(`{top:0}`)
+}
+
+test "a selector is accepted just if a browser can use it, whether it's nested or spelled out" {
+  (nested, meaning) = each(places)
+  parent = each(parents)
+  spelled = meaning.replace("%", parent)
+  expected = if is_usable(spelled) { some(spelled) } else { none }
+  expect selectors_of(rule(parent, [rule(nested, [top])])) == expected
+  expect selectors_of(rule(spelled, [top])) == expected
+}
+
+test "what works for each of two parents works for the list of both" {
+  (nested, meaning) = each(places)
+  for first in parents {
+    for second in parents {
+      found = selectors_of(rule("{first},{second}", [rule(nested, [top])]))
+      if [first, second].all(parent => is_usable(meaning.replace("%", parent))) {
+        expect found is some(list)
+          and is_usable(list)
+          and list.contains(first)
+          and list.contains(second)
+      } else {
+        expect found is none
+      }
+    }
+  }
+}
