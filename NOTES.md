@@ -21,6 +21,8 @@
 - Declarations after a nested rule stay after it. Repeated declarations are kept, since they may be fallbacks.
 - A rule with no declarations, or under conditions that can't hold together (`print` inside `screen`), is left out. Its classes are still in the name map.
 - An `&` that doesn't start its compound, as in `a&`, is written with `:is(…)`.
+- In `:not(&)` and the like, all the parents go in one list. `:host(&)`, `:host-context(&)` and `::slotted(&)` take no list, so they give a selector for each parent.
+- A selector is refused if, once `&` is expanded, it has a pseudo-element in parentheses, a `:has()` inside another, or a list or a combinator in `:host()`, `:host-context()` or `::slotted()`.
 - Only classes in selectors are local. Ids, animation names, custom properties and the arguments of a pseudo-class that the package doesn't know are left as they are.
 - A local class with escaped white space in it, such as `.a\ b`, is refused, since no element can have that class.
 - `:global(.card__root)` is allowed, and styles that component's class from outside.

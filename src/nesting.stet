@@ -6,15 +6,44 @@ import ./syntax { Invalid }
 // Returns the selectors of a rule that's nested in one with these parents, which have already been
 // expanded. A rule at the top has no parents.
 pub fn expand(written: [Selector], parents: [Selector]) -> List<Selector> {
+  check_parentheses(written)
   if parents.is_empty() {
     if written.any(needs_parent) { fail Invalid { why: "it needs a parent rule, and has none" } }
     return copy written
   }
 
   expanded = written.flat_map(selector => replace_parents(with_parent(selector), parents))
+  check_parentheses(expanded)
 
   // Repeats are dropped, or each level of `&, &` would double the list.
   Set.of(expanded).keys()
+}
+
+// Refuses what a browser can't use in parentheses, since the rule would silently not apply.
+fn check_parentheses(list: [Selector], is_argument: Bool = false, is_in_has: Bool = false) {
+  for selector in list {
+    for compound in selector.compounds {
+      for part in compound.parts {
+        :pseudo(pseudo) = part else continue
+        check_pseudo(pseudo, is_argument, is_in_has)
+        check_parentheses(pseudo.selectors, true, is_in_has or pseudo.name == ":has")
+      }
+    }
+  }
+}
+
+fn check_pseudo(pseudo: Pseudo, is_argument: Bool, is_in_has: Bool) {
+  if is_argument and pseudo.is_element() {
+    fail Invalid { why: "`{pseudo.name}` would be in parentheses, where it matches nothing" }
+  }
+
+  if is_in_has and pseudo.name == ":has" {
+    fail Invalid { why: "one `:has()` would be inside another, where it matches nothing" }
+  }
+
+  if pseudo.takes_one_compound() and pseudo.selectors.sum(inner => inner.compounds.size) > 1 {
+    fail Invalid { why: "`{pseudo.name}()` can't hold a list or a combinator" }
+  }
 }
 
 fn needs_parent(selector: Selector) -> Bool {
@@ -48,6 +77,12 @@ fn replace_parents(selector: Selector, parents: [Selector]) -> List<Selector> {
       if part is :parent(suffix) {
         choices = parents.map(parent => with_suffix(parent, suffix))
         expanded = expanded.flat_map(start => choices.map(parent => followed_by(start, parent)))
+      } else if part is :pseudo(pseudo)
+          and pseudo.takes_one_compound()
+          and pseudo.selectors is [inner] {
+        choices = replace_parents(inner, parents)
+        expanded =
+          expanded.flat_map(start => choices.map(each => with_pseudo(start, pseudo.name, each)))
       } else {
         replaced = replace_inner_parents(part, parents)
         for edit each in expanded { each.add(replaced) }
@@ -63,6 +98,11 @@ fn replace_inner_parents(part: Part, parents: [Selector]) -> Part {
   :pseudo(pseudo) = part else return part
   inner = pseudo.selectors.flat_map(selector => replace_parents(selector, parents))
   :pseudo(Pseudo { ..pseudo, selectors: inner })
+}
+
+fn with_pseudo(take start: Selector, name: Str, argument: Selector) -> Selector {
+  start.add(:pseudo(Pseudo { name, selectors: [argument] }))
+  start
 }
 
 fn followed_by(start: Selector, parent: Selector) -> Selector {

@@ -20,6 +20,7 @@ test nested {
   [".a", "&&"]                  => ".a:is(.a)"
   [".a > .b, #c", "&-x", "&_y"] => ".a>.b-x_y,#c-x_y"
   [".a", `[title="&"]`]         => `.a [title="&"]`
+  [".a, .b", ":host &"]         => ":host .a,:host .b"
   [".a", "&, &", "&, &"]        => ".a"
 }
 

@@ -44,6 +44,14 @@ pub data Pseudo { name: Text, argument: Text? = none, selectors: List<Selector> 
 
 pub fn Pseudo.has_parentheses(self) -> Bool { @argument is not none or not @selectors.is_empty() }
 
+// The four oldest pseudo-elements may be written with one colon.
+pub fn Pseudo.is_element(self) -> Bool {
+  @name.starts_with("::") or @name is ":before" | ":after" | ":first-line" | ":first-letter"
+}
+
+// Whether its parentheses take neither a list nor a combinator.
+pub fn Pseudo.takes_one_compound(self) -> Bool { @name is ":host" | ":host-context" | "::slotted" }
+
 type Scope = local | global
 
 pub fn Selector.starts_with_combinator(self) -> Bool {
