@@ -44,3 +44,9 @@ test "a parent is refused in parentheses where it could never match" {
   expect nested([".a .b, .c", ":host(&)"]) fails Invalid { .. }
   expect nested([".a:has(b)", "p:has(&)"]) fails Invalid { .. }
 }
+
+test "the parents' parentheses count towards the limit of 256" {
+  half = "{":not(".repeat(128)}&{")".repeat(128)}"
+  expect nested(["a", half, half]).count("(") == 256
+  expect nested(["a", half, half, ":not(&)"]) fails Invalid { .. }
+}
