@@ -79,3 +79,12 @@ test "what works for each of two parents works for the list of both" {
     }
   }
 }
+
+test "whatever adds parentheses, they nest 256 deep in the sheet and no deeper" {
+  (nested, meaning) = each(places)
+  depth = each(256, 257)
+  own = depth - meaning.count("(")
+  parent = "{":not(".repeat(own)}a:hover{")".repeat(own)}"
+  expected = if depth == 256 { some(meaning.replace("%", parent)) } else { none }
+  expect selectors_of(rule(parent, [rule(nested, [top])])) == expected
+}
