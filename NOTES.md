@@ -29,5 +29,5 @@
 - Two components can't have the same name. Names that differ only in case are different, so a page mustn't be in quirks mode.
 - The media types are `all`, `screen` and `print`. `only` is dropped, and `not screen and (hover)` is written as `(not (hover)),print`, which needs Media Queries Level 4.
 - Selectors, queries and values can't hold comments, and selectors can't have namespaces or a pseudo-class `:url(…)`. A value can't have `{`, `}` or `!` outside a string or an address.
-- A selector's parentheses nest at most 256 deep.
+- A selector's parentheses nest at most 256 deep, counting those that its `&` brings.
 - A length has six decimal places, and a zero keeps its unit. Opacity is rounded to 255ths.

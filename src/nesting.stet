@@ -20,13 +20,23 @@ pub fn expand(written: [Selector], parents: [Selector]) -> List<Selector> {
 }
 
 // Refuses what a browser can't use in parentheses, since the rule would silently not apply.
-fn check_parentheses(list: [Selector], is_argument: Bool = false, is_in_has: Bool = false) {
+fn check_parentheses(list: [Selector]) {
   for selector in list {
-    for compound in selector.compounds {
-      for part in compound.parts {
-        :pseudo(pseudo) = part else continue
-        check_pseudo(pseudo, is_argument, is_in_has)
-        check_parentheses(pseudo.selectors, true, is_in_has or pseudo.name == ":has")
+    check_selector(selector, is_argument: false, is_in_has: false) catch TooDeep(_) {
+      fail selectors.too_deep
+    }
+  }
+}
+
+fn check_selector(selector: Selector, is_argument: Bool, is_in_has: Bool) {
+  max_depth 257  // The same as when it's read. Each `&` can bring more parentheses with it.
+
+  for compound in selector.compounds {
+    for part in compound.parts {
+      :pseudo(pseudo) = part else continue
+      check_pseudo(pseudo, is_argument, is_in_has)
+      for inner in pseudo.selectors {
+        check_selector(inner, is_argument: true, is_in_has: is_in_has or pseudo.name == ":has")
       }
     }
   }

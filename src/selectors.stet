@@ -61,13 +61,12 @@ pub fn Selector.starts_with_combinator(self) -> Bool {
 // Adds a part to the last compound.
 pub fn Selector.add(edit self, take part: Part) { @compounds[@compounds.size - 1].parts.push(part) }
 
+pub const too_deep = Invalid { why: "its parentheses are nested more than 256 deep" }
+
 // Reads a list of selectors with commas between them.
 pub fn parse(text: Str) -> List<Selector> fails Invalid {
   var input = scan.new(text)
-  selectors = read_list(edit input, :local) catch TooDeep(_) {
-    fail Invalid { why: "its parentheses are nested more than 256 deep" }
-  }
-
+  selectors = read_list(edit input, :local) catch TooDeep(_) { fail too_deep }
   if not input.is_at_end() { fail Invalid { why: "`)` closes nothing" } }
   selectors
 }
