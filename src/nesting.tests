@@ -50,3 +50,5 @@ test "the parents' parentheses count towards the limit of 256" {
   expect nested(["a", half, half]).count("(") == 256
   expect nested(["a", half, half, ":not(&)"]) fails Invalid { .. }
 }
+
+test "a selector that's repeated at the top is one parent" { expect nested(["a, a"]) == "a" }
