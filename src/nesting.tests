@@ -52,3 +52,13 @@ test "the parents' parentheses count towards the limit of 256" {
 }
 
 test "a selector that's repeated at the top is one parent" { expect nested(["a, a"]) == "a" }
+
+// Each `&` in the next level would multiply it.
+test "no level of nesting keeps a repeat" (levels: [[u8; 3]; 3]) {
+  var parents = List<Selector>()
+  for level in levels {
+    choices = if parents.is_empty() { ["a", `\61`, "a a"] } else { ["&", "a", "a &"] }
+    parents = expand(selectors.parse(level.map(pick => choices[pick % 3]).join(",")), parents)
+    expect Set.of(parents.map(selectors.write)).size == parents.size
+  }
+}

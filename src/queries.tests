@@ -52,3 +52,13 @@ test "conditions that were met in another order aren't another alternative" {
   list = parse("(a), (b), (c)")
   expect combine(combine(list, list), list).size == 7
 }
+
+// The next level of nesting would multiply any that was only dropped on the way out.
+test "every alternative that's kept is written" (levels: [[(u8, u8); 3]; 4]) {
+  var queries = copy everywhere
+  for level in levels {
+    list = level.map(((first, second)) => "(a{first % 4}) and (a{second % 4})").join(",")
+    queries = combine(queries, parse(list))
+    expect write(queries) is some(text) and text.split(',').count() == queries.size
+  }
+}
