@@ -4,18 +4,17 @@ import ./selectors { Compound, Part, Pseudo, Selector }
 import ./syntax { Invalid }
 
 // Returns the selectors of a rule that's nested in one with these parents, which have already been
-// expanded. A rule at the top has no parents.
+// expanded. A rule at the top has no parents. Repeats are dropped, or each `&` in the next level
+// would multiply them.
 pub fn expand(written: [Selector], parents: [Selector]) -> List<Selector> {
   check_parentheses(written)
   if parents.is_empty() {
     if written.any(needs_parent) { fail Invalid { why: "it needs a parent rule, and has none" } }
-    return copy written
+    return Set.of(written).keys()
   }
 
   expanded = written.flat_map(selector => replace_parents(with_parent(selector), parents))
   check_parentheses(expanded)
-
-  // Repeats are dropped, or each level of `&, &` would double the list.
   Set.of(expanded).keys()
 }
 

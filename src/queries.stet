@@ -30,14 +30,14 @@ pub fn combine(outer: [Query], inner: [Query]) -> List<Query> {
     any_holds(result, device) == (any_holds(outer, device) and any_holds(inner, device))
   }
 
-  var combined = List<Query>()
+  var combined = Set<Query>()
   for first in outer {
     for second in inner {
-      if both(first, second) is some(query) { combined.push_unique(query) }
+      if both(first, second) is some(query) { combined.add(query) }
     }
   }
 
-  combined
+  combined.keys()
 }
 
 fn both(first: Query, second: Query) -> Query? {
@@ -50,8 +50,8 @@ fn both(first: Query, second: Query) -> Query? {
     return none
   }
 
-  var conditions = copy first.conditions
-  for condition in second.conditions { conditions.push_unique(condition) }
+  // They're sorted so that the same conditions make the same query, in whatever order they came.
+  conditions = Set.of(first.conditions + second.conditions).keys().sorted()
   Query { medium: first.medium else second.medium, conditions }
 }
 

@@ -52,4 +52,13 @@ fn main() {
   var deep = set("top", 0)
   for _ in 0..1000 { deep = rule(".a", [deep]) }
   check_items("deep nesting", [deep], 1)
+
+  var branching = rule("a", [set("top", 0)])
+  for at in 0..15 { branching = media("(a{at}), (b{at})", [branching]) }
+  check_items("32,768 media queries", [branching], 2)
+
+  var repeated = rule("a", [set("top", 0)])
+  queries = List.filled_by(10, at => "(a{at})").join(",")
+  for _ in 0..10 { repeated = media(queries, [repeated]) }
+  check_items("one list of queries inside itself", [repeated], 2)
 }
