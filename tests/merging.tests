@@ -118,3 +118,10 @@ test "rules merge across components" {
   sheet = compile([Component { name: "a", items }, Component { name: "b", items }])
   expect sheet.css == `.a__root,.b__root{top:0}`
 }
+
+// Chrome ignores the selectors that follow the first 8,192 simple ones in a rule.
+test "a mixin that's used by thousands of rules isn't merged into one that Chrome cuts short" {
+  css = css_of(List.filled_by(3000, at => rule(".a{at}:hover,.a{at}:focus", [set("top", 0)])))
+  counts = css.split('}').map(text => text.count(".") + text.count(":hover") + text.count(":focus"))
+  expect counts.sum() == 12_000 and counts.all(count => count <= 8192)
+}
