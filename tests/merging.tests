@@ -125,3 +125,24 @@ test "a mixin that's used by thousands of rules isn't merged into one that Chrom
   counts = css.split('}').map(text => text.count(".") + text.count(":hover") + text.count(":focus"))
   expect counts.sum() == 12_000 and counts.all(count => count <= 8192)
 }
+
+// Every simple selector takes a byte or more, however a browser counts them.
+test "no merge, up or down, gives a rule over 8,192 bytes of selectors" (picks: [(u8, u8); 24]) {
+  var items = List<Item>(), written = List<Text>()
+  for at, (kind, length) in picks {
+    selector = "{["", "#", "p #"][kind % 3]}a{at}{"x".repeat(40 * Int(length))}"
+    written.push(selector)
+    items.push(rule(selector, [set("top", Int(kind / 3 % 2))]))
+  }
+
+  lists = css_of(items).trim_suffix("}").split('}').map(text => copy text.cut('{').0)
+  expect lists.count(list => list.size > 8192 and not written.has(list)) == 0
+  expect lists.join(",").split(',').map(text => copy text).sorted() == written.sorted()
+}
+
+test "rules are merged right up to that size, and then start another" {
+  first = "a".repeat(8188)
+  expect merged(["{first} top:0", "b,i top:0"]) == first + `,b,i{top:0}`
+  expect merged(["{first} top:0", "b top:0", "em top:0", "p top:0"])
+    == first + `,b{top:0}em,p{top:0}`
+}
