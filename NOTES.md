@@ -4,7 +4,6 @@
 - **What may a declaration pass?** SPEC.md says that it never moves past another that could set the same property at equal specificity. That's taken strictly: it holds even if the two have the same value, if only one is `!important`, or if their media conditions exclude each other. The one exception is the merge itself, where two equal bodies become one.
 - **Is there a text format?** SPEC.md speaks of typed lengths and colors, so components are Stet values, and a mixin is a list that a function can build. Only selectors, media queries and keywords are text.
 - **Whose nesting?** "Expands parent selectors" is read as in Sass: `.a, #b { & p {…} }` gives `.a p,#b p`, each with its own specificity. A browser's native nesting would give both the specificity of `#b p`.
-- **Should a merged rule have a size limit?** It has none. Chrome is remembered to ignore what follows about 8,192 simple selectors in one rule, which would break rule 1 for thousands of equal bodies. That hasn't been checked in a browser.
 
 ## Rules that must always hold
 1. Merging never changes how a page looks. A declaration never moves past another that could set the same property at equal specificity, shorthands included.
@@ -15,6 +14,7 @@
 
 ## Other rules that a user would notice
 - Two rules merge only if their declarations are the same, in the same order, under the same media conditions. The later moves up if it can, and otherwise the earlier moves down.
+- A merge never gives a rule more than 8,192 bytes of selectors, since Chrome ignores what follows that many simple selectors. The next rule with that body starts another.
 - A property that src/property_table.stet doesn't know could set anything, as `all` could. A logical property could be any of the physical ones in its family. A vendor prefix is ignored.
 - A selector whose specificity browsers may disagree on, such as `:-webkit-any(…)`, ties with every other.
 - A rule isn't merged unless all of its selectors have worked in every major browser since 2022. src/portability.stet lists those.

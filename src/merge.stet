@@ -153,8 +153,17 @@ fn add_selectors(edit merged: List<FlatRule>, rules: [FlatRule], destinations: [
   }
 }
 
+// Chrome ignores what follows the first 8,192 simple selectors in a rule. Each takes at least a
+// byte, so a list of this many bytes is safe.
+const largest_merged_list = 8192
+
 // Rules that will be written as one, at the place of one of them.
-type Group { place: Size, footprint: Footprint }
+type Group { place: Size, footprint: Footprint, list_size: Int }
+
+// The bytes that a rule's selectors take, with the commas between them.
+fn list_size(rule: FlatRule) -> Int { rule.selectors.sum(selector => selector.text.size + 1) - 1 }
+
+fn Group.list_size_with(self, rule: FlatRule) -> Int { @list_size + 1 + list_size(rule) }
 
 // The rules that have been placed so far.
 type Planner {
@@ -189,7 +198,9 @@ fn Planner.place_next(edit self, rules: [FlatRule]) {
   at = @group_of.size
   rule = rules[at]
   footprint = footprint_of(rule)
-  if rule.is_portable() and @latest_groups.get((rule.media, rule.body)) is some(index) {
+  if rule.is_portable()
+      and @latest_groups.get((rule.media, rule.body)) is some(index)
+      and @groups[index].list_size_with(rule) <= largest_merged_list {
     place = @groups[index].place
     if @last_places.last_clash(footprint) <= place { return @join(rules, footprint, index, place) }
     if @last_places.last_clash(@groups[index].footprint) <= place {
@@ -213,7 +224,7 @@ fn Planner.start_group(edit self, rules: [FlatRule], take footprint: Footprint) 
 
   @last_places.record(footprint, at)
   @group_of.push(@groups.size)
-  @groups.push(Group { place: at, footprint })
+  @groups.push(Group { place: at, footprint, list_size: list_size(rules[at]) })
 }
 
 // Adds the next rule to a group, which then stands at `place`.
@@ -227,6 +238,7 @@ fn Planner.join(edit self, rules: [FlatRule], footprint: Footprint, index: Size,
 
   edit group = @groups[index]
   group.place = place
+  group.list_size = group.list_size_with(rules[@group_of.size])
   group.footprint.add_specificities(footprint.specificities)
   @last_places.record(group.footprint, place)
   @group_of.push(index)

@@ -35,9 +35,29 @@ fn widget(number: Int) -> Component {
   }
 }
 
+// Returns how many rules it takes for every widget's selectors, at 8,192 bytes each. A `%` stands
+// for the widget's name.
+fn shared_rules(selectors: Str) -> Int {
+  var count = 1, list = selectors.replace("%", "widget0")
+  for number in 1..size {
+    own = selectors.replace("%", "widget{number}")
+    list.add(",{own}")
+    if list.size > 8192 {
+      count += 1
+      list = own
+    }
+  }
+
+  count
+}
+
 fn main() {
   // Each widget keeps one rule, and shares two rules and a media block that has a third.
-  check("a library", List.filled_by(size, widget), size + 4)
+  blocks = size
+    + shared_rules(".%__root:hover,.%__root:focus")
+    + shared_rules(".%__root>.%__label")
+    + 2 * shared_rules(".%__root")
+  check("a library", List.filled_by(size, widget), blocks)
 
   distant = List.filled_by(2 * size, at => rule(".a{at}", [set("--x{at % size}", 0)]))
   check_items("every merge is distant", distant, size)
