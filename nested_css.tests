@@ -114,3 +114,11 @@ test "a mistake is refused, with what it's in" {
   expect message
     == "in the component c, the selector `a[href` is refused: expected `]`, but found the end"
 }
+
+test "a space that some browser needs is kept" {
+  expect css_of([rule("u + a", [set("top", 0)])]) == `u +a{top:0}`
+}
+
+test "so is the space that's an empty fallback" {
+  expect css_of([rule("a", [set("filter", "var(--blur, )")])]) == `a{filter:var(--blur, )}`
+}
