@@ -241,11 +241,18 @@ pub fn write_list(selectors: [Selector]) -> Text { selectors.map(write).join(","
 pub fn write(selector: Selector) -> Text {
   var text = ""
   for index, compound in selector.compounds {
+    if compound.combinator == :next_sibling and ends_with_lone_u(text) { text.push(' ') }
     if index > 0 or compound.combinator != :descendant { text.add(compound.combinator.symbol) }
     for part in compound.parts { text.add(write_part(part)) }
   }
 
   text
+}
+
+// Some browsers read `u+a` as a Unicode range, even in a selector.
+fn ends_with_lone_u(text: Str) -> Bool {
+  text.bytes.last() is some('u' | 'U')
+    and not (text.get(text.size - 2) is some(byte) and syntax.is_name_char(Char(byte)))
 }
 
 fn write_part(part: Part) -> Text {

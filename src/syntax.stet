@@ -170,13 +170,13 @@ pub fn read_parenthesized(edit input: Scanner) -> Text {
 
 // Reads up to the end, or up to a closing parenthesis that was opened earlier.
 fn read_balanced(edit input: Scanner) -> Text {
-  var tidied = "", closers = List<Char>(), can_take_space = false
+  var tidied = "", closers = List<Char>(), previous: Char = '('
   loop {
     had_space = skip_spaces(edit input)
     c = input.peek() else break
     if c == ')' and closers.is_empty() { break }
-    if had_space and can_take_space and c is not ',' | ')' { tidied.push(' ') }
-    can_take_space = c is not ',' | '('
+    if had_space and could_space_matter(previous, c) { tidied.push(' ') }
+    previous = c
 
     start = input.offset()
     if is_at_string(input) {
@@ -192,6 +192,14 @@ fn read_balanced(edit input: Scanner) -> Text {
 
   if closers.last() is some(closer) { fail expected(input, "`{closer}`") }
   tidied
+}
+
+// It goes by the first character of the token on each side.
+table could_space_matter(before: Char, after: Char) -> Bool {
+  ','        | ')'        => true  // Older browsers take `var(--x, )`, and drop `var(--x,)`.
+  ',' or '(' | _          => false
+  _          | ',' or ')' => false
+  _          | _          => true
 }
 
 fn skip_punctuation(edit input: Scanner, edit closers: List<Char>) {
