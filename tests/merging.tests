@@ -146,3 +146,7 @@ test "rules are merged right up to that size, and then start another" {
   expect merged(["{first} top:0", "b top:0", "em top:0", "p top:0"])
     == first + `,b{top:0}em,p{top:0}`
 }
+
+test "a typo that starts like a custom property takes no other rule down with it" {
+  expect is_left_alone(["--active:hover top:0", "b top:0"])
+}
