@@ -34,3 +34,10 @@ test "one part that some browser would drop counts wherever it stands" {
   place = each("% a", "a % b", "a > b%", "%::before", ":not(a, %)", ":not(% a)", ":not(a b%)")
   expect not is_portable(selectors.parse(place.replace("%", part))[0])
 }
+
+test "no portable selector starts like a custom property, however it's spelled" {
+  name = each("a", "-a", "a--b", "--", "--a", `\--a`, `\2d\2d a`, ":global(--a)")
+  selector = selectors.parse("{name}{each(":hover", " :hover", "::before", " > b", "")}")[0]
+  is_dashed = selectors.write(selector).replace("\\", "").starts_with("--")
+  expect is_portable(selector) == not is_dashed
+}
