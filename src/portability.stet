@@ -34,7 +34,10 @@ pub fn is_portable_argument(selector: Selector) -> Bool {
 
 fn is_portable_part(part: Part) -> Bool {
   match part {
-    :universal | :element(_) | :id(_) | :local_class(_) | :global_class(_) => true
+    :universal | :id(_) | :local_class(_) | :global_class(_) => true
+
+    // A rule that starts like a custom property, as `--a:hover` does, is dropped.
+    :element(name) => not name.starts_with("--")
     :parent(_) => false
     :attribute(attribute) => attribute.flag != "s"
     :pseudo(pseudo) => match pseudo.name {
