@@ -122,3 +122,9 @@ test "a space that some browser needs is kept" {
 test "so is the space that's an empty fallback" {
   expect css_of([rule("a", [set("filter", "var(--blur, )")])]) == `a{filter:var(--blur, )}`
 }
+
+test "`:current()` and `::cue-region()` hold selectors too" {
+  expect css_of([rule(".a", [rule(":current(&, .b)", [red])])])
+    == `:current(.c__a,.c__b){color:#f00}`
+  expect css_of([rule("::cue-region(.a)", [red])]) == `::cue-region(.c__a){color:#f00}`
+}
