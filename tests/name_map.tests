@@ -36,6 +36,8 @@ const places: List<Text> = [
   ":host-context(%)",
   "::slotted(%)",
   "::cue(%)",
+  "::cue-region(%)",
+  ":current(p,%)",
   ":matches(%)",
   ":-webkit-any(%)",
   ":-moz-any(%)",
