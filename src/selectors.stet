@@ -170,7 +170,7 @@ type Arguments = selectors | relative_selectors | position | position_among | ot
 
 table arguments_of(pseudo: Str) -> Arguments {
   ":is" or ":where" or ":not" or ":matches" or ":-webkit-any" or ":-moz-any" => :selectors
-  ":host" or ":host-context" or "::slotted" or "::cue" => :selectors
+  ":host" or ":host-context" or "::slotted" or "::cue" or "::cue-region" or ":current" => :selectors
   ":has"                                => :relative_selectors
   ":nth-of-type" or ":nth-last-of-type" => :position
   ":nth-child" or ":nth-last-child"     => :position_among
