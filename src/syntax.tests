@@ -82,3 +82,9 @@ test "any text makes a single string" (text: Text) {
   var input = scan.new(written)
   expect read_string(edit input) == written and not written.has('<')
 }
+
+test "a string goes on past any line break that's escaped, and no other" {
+  line_break = each("\n", "\r\n", "\r", "\u{c}")
+  expect tidy("'a\\{line_break}b'") == "'a\\{line_break}b'"
+  expect tidy("'a{each("", "\\\\", "\\{line_break}")}{line_break}b'") fails Invalid { .. }
+}
