@@ -86,6 +86,10 @@ fn read_escape(edit input: Scanner) -> Char {
 
 fn is_line_break(c: Char) -> Bool { c is '\n' | '\r' | '\u{c}' }
 
+fn eat_line_break(edit input: Scanner) -> Bool {
+  input.eat("\r\n") or input.eat("\n") or input.eat("\r") or input.eat("\u{c}")
+}
+
 pub fn read_identifier(edit input: Scanner, wanted: Str) -> Text {
   start = input
   name = read_name(edit input)
@@ -146,7 +150,7 @@ pub fn read_string(edit input: Scanner) -> Text {
   quote = input.next()
   while input.next() is some(c) and not is_line_break(c) {
     if c == quote { return input.text_since(start) }
-    if c == '\\' and not (input.eat("\n") or input.eat("\r\n")) { _ = read_escape(edit input) }
+    if c == '\\' and not eat_line_break(edit input) { _ = read_escape(edit input) }
   }
 
   fail Invalid { why: "a string isn't closed" }
