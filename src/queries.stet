@@ -31,8 +31,19 @@ pub fn combine(outer: [Query], inner: [Query]) -> List<Query> {
   }
 
   var combined = Set<Query>()
-  for first in outer {
-    for second in inner {
+  for done, first in outer {
+    invariant every device: Device {
+      (any query in combined { holds(query, device) })
+        == (any_holds(outer[..done], device) and any_holds(inner, device))
+    }
+
+    for next, second in inner {
+      invariant every device: Device {
+        (any query in combined { holds(query, device) })
+          == (any_holds(outer[..done], device) and any_holds(inner, device)
+            or holds(first, device) and any_holds(inner[..next], device))
+      }
+
       if both(first, second) is some(query) { combined.add(query) }
     }
   }
