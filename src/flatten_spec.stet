@@ -12,6 +12,11 @@ fn context_in(item: Item, outer: Context) -> Context? {
 }
 
 fn top_context(component: Component) -> Context? {
+  // The code starts from the same defaults, so a slip in those would otherwise go unseen.
+  claim if result is some(context) {
+    context.selectors.is_empty() and every device: Device { any_holds(context.media, device) }
+  }
+
   Context { component: try ComponentName.of(component.name) }
 }
 
