@@ -1,22 +1,23 @@
 # Notes
 
 ## Open questions about the spec
-- **What may a declaration pass?** SPEC.md says that it never moves past another that could set the same property at equal specificity. That's taken strictly: it holds even if the two have the same value, if only one is `!important`, or if their media conditions exclude each other. The one exception is the merge itself, where two equal bodies become one.
-- **Is there a text format?** SPEC.md speaks of typed lengths and colors, so components are Stet values, and a mixin is a list that a function can build. Only selectors, media queries and keywords are text.
-- **Whose nesting?** "Expands parent selectors" is read as in Sass: `.a, #b { & p {…} }` gives `.a p,#b p`, each with its own specificity. A browser's native nesting would give both the specificity of `#b p`.
-- **Should a sheet's size or depth be limited?** Only merges and parentheses are, since components are taken to be trusted code. Nested lists multiply, so a rule can expand past the 8,192 simple selectors that Chrome reads, and it isn't split. A limit would refuse such a rule, and items that are nested deep enough to overflow the stack.
-- **Should a negated media query work before Level 4?** `not all and (hover)` is always written as `(not (hover))`, which Safari only reads from 16.4. It could be kept as written where it isn't nested in another.
-- **Should an unknown pseudo-class's arguments be refused?** They're copied as text, so a class, a `:global(…)` or an `&` there isn't replaced. Refusing them would also refuse `::view-transition-group(.card)`, where `.card` isn't an element's class.
+- **Which spelling should `style(--x: a, b)` ask for?** A browser may compare a custom property's value space for space. The query's value is compacted just as a declaration's is, to `a,b`, so it matches what a component sets. It may then miss `a, b` that's set in a plain sheet or a style attribute.
 
 ## Rules that must always hold
-1. Merging never changes how a page looks. A declaration never moves past another that could set the same property at equal specificity, shorthands included.
+1. Merging never changes how a page looks, whatever the conditions. A declaration never moves past another that could set the same property at equal specificity, shorthands included.
 2. One component's local class never gets the same emitted name as another's, and each emitted name is a single class in a class attribute.
 3. The name map lists every local class exactly once, under the name that the CSS uses.
-4. A nested rule applies just where its parents' selectors and all of its media conditions say.
-5. A selector or a value that can't be read is refused. A typo never spills into the rules around it.
+4. A declaration applies just where its parents' selectors say and all of its conditions, of every kind, hold.
+5. A selector, a condition or a value that can't be read is refused. A typo never spills into the rules around it.
+6. A name that a component defines always plays that component's frames, from its last definition that applies. Two components' animations never collide.
+7. The animation map lists every local animation exactly once, even if its conditions can't hold.
 
 ## Other rules that a user would notice
-- Two rules merge only if their declarations are the same, in the same order, under the same media conditions. The later moves up if it can, and otherwise the earlier moves down.
+- The order is strict. A declaration doesn't pass a competitor even if the two have the same value, if only one is `!important`, or if their conditions exclude each other. The one exception is the merge itself, where two equal bodies become one.
+- There's no text format. Components are Stet values, and a mixin is a list that a function can build. Only selectors, conditions, offsets and keywords are text.
+- Nesting is as in Sass: `.a, #b { & p {…} }` gives `.a p,#b p`, each with its own specificity.
+- Only merges and a selector's parentheses are limited in size or depth. Nested lists multiply, so a rule can expand past the 8,192 simple selectors that Chrome reads, and it isn't split.
+- Two rules merge only if their declarations are the same, in the same order, under the same conditions of every kind. The later moves up if it can, and otherwise the earlier moves down.
 - A merge never gives a rule more than 8,192 bytes of selectors, since Chrome ignores what follows that many simple selectors. The next rule with that body starts another.
 - A property that src/property_table.stet doesn't know could set anything, as `all` could. A logical property could be any of the physical ones in its family. A vendor prefix is ignored.
 - A selector whose specificity browsers may disagree on, such as `:-webkit-any(…)`, ties with every other.
@@ -26,12 +27,31 @@
 - An `&` that doesn't start its compound, as in `a&`, is written with `:is(…)`.
 - In `:not(&)` and the like, all the parents go in one list. `:host(&)`, `:host-context(&)` and `::slotted(&)` take no list, so they give a selector for each parent.
 - A selector is refused if, once `&` is expanded, it has a pseudo-element in parentheses, a `:has()` inside another, or a list or a combinator in `:host()`, `:host-context()` or `::slotted()`.
-- Only classes in selectors are local. Ids, animation names, custom properties and the arguments of a pseudo-class that the package doesn't know are left as they are.
+- Only classes in selectors and the animations that a component defines are local. Ids, container names and custom properties are left as they are.
+- The arguments of a pseudo-class that the package doesn't know are copied as text, so a class, a `:global(…)` or an `&` there isn't replaced.
 - A local class with escaped white space in it, such as `.a\ b`, is refused, since no element can have that class.
 - `:global(.card__root)` is allowed, and styles that component's class from outside.
 - Two components can't have the same name. Names that differ only in case are different, so a page mustn't be in quirks mode.
-- The media types are `all`, `screen` and `print`. `only` is dropped, and `not screen and (hover)` is written as `(not (hover)),print`, which needs Media Queries Level 4.
-- Selectors, queries and values can't hold comments, and selectors can't have namespaces or a pseudo-class `:url(…)`. A value can't have `{`, `}` or `!` outside a string or an address.
+- The media types are `all`, `screen` and `print`. `only` is dropped. A negated query is always rewritten, `not screen and (hover)` as `(not (hover)),print`, which needs Media Queries Level 4.
+- Selectors, conditions and values can't hold comments, and selectors can't have namespaces or a pseudo-class `:url(…)`. A value, even in a condition, can't have `{`, `}` or `!` outside a string or an address.
 - A selector's parentheses nest at most 256 deep, counting those that its `&` brings.
 - A float that isn't finite is written as `NaN` or `Infinity`, which a browser doesn't take for a number.
 - A length has six decimal places, and a zero keeps its unit. Scaling one past about 9 trillion panics. Opacity is rounded to 255ths.
+
+### Feature tests and container queries
+- Around a rule, the combined media conditions are outermost, then one `@supports` that joins its feature tests with `and`, then one `@container` for each query. Within a kind, the outer comes first, and repeats are kept.
+- Two sets of conditions are the same if they're written the same in the sheet. So the order of nesting matters among feature tests and among container queries, but not between kinds.
+- Neighbors share the outer blocks that they have in common. So do the last rule and the first animation.
+- Their text is compacted, and nothing in it is renamed, not even a class in `selector(…)`. The space in `(--x: )` is kept.
+- `and` mixed with `or` without parentheses is refused, at any depth. So are `not(`, `and(` and `or(` with no space, which a browser reads as functions.
+- A container query has an optional name and one condition. A name alone, a list with commas, and a name that CSS reserves, such as `none`, are refused.
+
+### Animations
+- An animation doesn't split the body that it sits in. A condition does, even one that only holds an animation.
+- Animations are written after all rules, in source order, each under the media conditions and feature tests around it. One whose conditions can't hold is left out. One inside a container query is refused.
+- Of definitions with the same name and conditions, only the last is written, in its own place.
+- Frames keep their order and are never merged. An animation with no frames, and a frame with no declarations, are still written.
+- An offset is `from`, `to` or a percentage from 0% to 100%. A frame can't hold `!important`, a rule, a condition or an animation.
+- A name is a CSS identifier with no escapes, and is case-sensitive. One that `animation` could read as a keyword, in any letter case, is refused, and that includes `auto` and `default`.
+- In `animation` and `animation-name`, with or without a vendor prefix, each name that the component defines anywhere is replaced, even where no definition applies. It may be bare, quoted, in the fallback of `var()`, `env()` or `attr()`, or in a branch of `if()`. A quoted name stays quoted.
+- Other names, other properties and the arguments of other functions, such as the `end` in `steps(2, end)`, stay as written. So a custom property has to be given the emitted name.
