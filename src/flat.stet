@@ -7,26 +7,34 @@ pub data Declaration { property: Text, value: Text, is_important: Bool = false }
 // The specificity is none if it isn't known. A selector is portable if every browser accepts it.
 pub data FlatSelector { text: Text, specificity: Specificity?, is_portable: Bool }
 
-// `media` is what follows `@media`, if the rule doesn't apply everywhere.
-pub data FlatRule { media: Text?, selectors: List<FlatSelector>, body: List<Declaration> }
+// `conditions` has the heads of the blocks around it, such as `@media print`, outermost first.
+pub data FlatRule { conditions: List<Text>, selectors: List<FlatSelector>, body: List<Declaration> }
 
 pub fn FlatRule.is_portable(self) -> Bool { @selectors.all(selector => selector.is_portable) }
 
 // A declaration and where it applies, for claims.
-pub spec data Entry { media: Text?, selectors: List<FlatSelector>, declaration: Declaration }
+pub spec data Entry {
+  conditions: List<Text>,
+  selectors: List<FlatSelector>,
+  declaration: Declaration,
+}
 
 // All of the rules' declarations, in order.
 pub spec fn entries(rules: [FlatRule]) -> [Entry] {
   last = rules.last() else return []
-  entries(rules[..rules.size - 1]) + body_entries(last.media, last.selectors, last.body)
+  entries(rules[..rules.size - 1]) + body_entries(last.conditions, last.selectors, last.body)
 }
 
-pub spec fn body_entries(media: Text?, selectors: [FlatSelector], body: [Declaration]) -> [Entry] {
-  body.map(declaration => Entry { media, selectors, declaration })
+pub spec fn body_entries(
+  conditions: [Text],
+  selectors: [FlatSelector],
+  body: [Declaration],
+) -> [Entry] {
+  body.map(declaration => Entry { conditions, selectors, declaration })
 }
 
-// The text of the first `count` rules, in order. Neighbors with the same media conditions share a
-// block.
+// The text of the first `count` rules, in order. Neighbors share the outer blocks that they have in
+// common.
 pub spec fn sheet_text(rules: [FlatRule], count: Int) -> [u8] {
   if not (0 < count <= rules.size) { return [] }
   sheet_text(rules, count - 1) + text_at(rules, count - 1)
@@ -34,12 +42,24 @@ pub spec fn sheet_text(rules: [FlatRule], count: Int) -> [u8] {
 
 spec fn text_at(rules: [FlatRule], at: Int) -> [u8] {
   rule = rules.get(at) else return []
-  media = rule.media else return rule_text(rule)
-  is_first = at == 0 or rules[at - 1].media != media
-  is_last = at == rules.size - 1 or rules[at + 1].media != media
-  (if is_first { "@media ".bytes + media.bytes + ['{'] } else { [] })
+  own = rule.conditions
+  opening_text(own[own.common_prefix(conditions_at(rules, at - 1)).size..])
     + rule_text(rule)
-    + (if is_last { "}".bytes } else { [] })
+    + closing_text(own.size - own.common_prefix(conditions_at(rules, at + 1)).size)
+}
+
+// There are none beyond the ends of the sheet.
+fn conditions_at(rules: [FlatRule], at: Int) -> [Text] {
+  if 0 <= at < rules.size { rules[at].conditions } else { [] }
+}
+
+spec fn opening_text(heads: [Text]) -> [u8] {
+  last = heads.last() else return []
+  opening_text(heads[..heads.size - 1]) + last.bytes + ['{']
+}
+
+spec fn closing_text(count: Int) -> [u8] {
+  if count <= 0 { [] } else { closing_text(count - 1) + ['}'] }
 }
 
 spec fn rule_text(rule: FlatRule) -> [u8] {
@@ -70,10 +90,14 @@ fn write_at(rules: [FlatRule], at: Size) -> Text {
 
   claim result.bytes == text_at(rules, at)
 
-  var text = write_rule(rules[at])
-  media = rules[at].media else return text
-  if rules.get(at - 1)?.media != media { text = "@media {media}\{{text}" }
-  if rules.get(at + 1)?.media != media { text.push('}') }
+  own = rules[at].conditions
+  already_open = own.common_prefix(conditions_at(rules, at - 1)).size
+  left_open = own.common_prefix(conditions_at(rules, at + 1)).size
+
+  var text = ""
+  for head in own[already_open..] { text.add("{head}\{") }
+  text.add(write_rule(rules[at]))
+  for _ in left_open..own.size { text.push('}') }
   text
 }
 

@@ -136,9 +136,17 @@ fn Flattened.end_body(edit self, context: Context, edit body: List<Declaration>)
   declarations = replace(edit body, [])
   can_apply = not context.media.is_empty()
   if can_apply and not declarations.is_empty() {
-    media = queries.write(context.media)
-    @rules.push(FlatRule { media, selectors: context.emitted, body: declarations })
+    @rules.push(FlatRule {
+      conditions: context.heads(),
+      selectors: context.emitted,
+      body: declarations,
+    })
   }
+}
+
+// Returns the heads of the blocks that go around what's written here, outermost first.
+fn Context.heads(self) -> List<Text> {
+  if queries.write(@media) is some(list) { ["@media {list}"] } else { [] }
 }
 
 fn inside_rule(written: Str, outer: Context) -> Context fails Problem {

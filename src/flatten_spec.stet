@@ -65,7 +65,7 @@ spec fn gains_classes(
   }
 }
 
-// Every declaration that can apply, in the order of the source, with the selectors and media
+// Every declaration that can apply, in the order of the source, with the selectors and
 // conditions around it.
 pub spec fn written_entries(components: [Component]) -> [Entry] {
   last = components.last() else return []
@@ -95,10 +95,8 @@ spec fn item_entries(item: Item, outer: Context) -> [Entry] {
 
 spec fn applied(body: [Declaration], context: Context) -> [Entry] {
   if body.size == 0 or context.media.is_empty() { return [] }
-  flat.body_entries(media_text(context), context.emitted, body)
+  flat.body_entries(context.heads(), context.emitted, body)
 }
-
-fn media_text(context: Context) -> Text? { queries.write(context.media) }
 
 fn tidied(written: Declaration, context: Context) -> Declaration? {
   checked(written, context) catch _ { return none }

@@ -21,7 +21,7 @@ pub spec fn could_compete(a: FlatRule, b: FlatRule) -> Bool {
 }
 
 pub spec fn has_same_block(a: FlatRule, b: FlatRule) -> Bool {
-  a.body == b.body and a.media == b.media
+  a.body == b.body and a.conditions == b.conditions
 }
 
 pub spec fn includes(merged: FlatRule, rule: FlatRule) -> Bool {
@@ -47,7 +47,7 @@ pub spec fn Merged.keeps_order(self, rules: [FlatRule]) -> Bool {
   }
 }
 
-// Every selector keeps its body and its media conditions.
+// Every selector keeps its body and its conditions.
 pub spec fn Merged.keeps_bodies(self, rules: [FlatRule]) -> Bool {
   @destinations.size == rules.size and every at, rule in rules {
     destination = @destinations[at]
@@ -118,7 +118,7 @@ fn empty_rules(rules: [FlatRule], places: [Size]) -> Merged {
 
     positions.push(kept.size)
     if places[at] == at {
-      kept.push(FlatRule { media: rule.media, selectors: [], body: rule.body })
+      kept.push(FlatRule { conditions: rule.conditions, selectors: [], body: rule.body })
     }
   }
 
@@ -169,7 +169,7 @@ fn Group.list_size_with(self, rule: FlatRule) -> Int { @list_size + 1 + list_siz
 type Planner {
   groups: List<Group> = [],
   group_of: List<Size> = [],
-  latest_groups: Map<(Text?, List<Declaration>), Size> = Map(),
+  latest_groups: Map<(List<Text>, List<Declaration>), Size> = Map(),
   last_places: LastPlaces,
 }
 
@@ -187,7 +187,7 @@ fn plan(rules: [FlatRule]) -> List<Size> {
   planner.group_of.map(index => planner.groups[index].place)
 }
 
-// A rule looks at the latest group with its body and media conditions. It moves up to that group if
+// A rule looks at the latest group with its body and conditions. It moves up to that group if
 // nothing between could clash with it. Failing that, the group moves down to it on the same terms,
 // which can work since their specificities may differ.
 fn Planner.place_next(edit self, rules: [FlatRule]) {
@@ -199,7 +199,7 @@ fn Planner.place_next(edit self, rules: [FlatRule]) {
   rule = rules[at]
   footprint = footprint_of(rule)
   if rule.is_portable()
-      and @latest_groups.get((rule.media, rule.body)) is some(index)
+      and @latest_groups.get((rule.conditions, rule.body)) is some(index)
       and @groups[index].list_size_with(rule) <= largest_merged_list {
     place = @groups[index].place
     if @last_places.last_clash(footprint) <= place { return @join(rules, footprint, index, place) }
@@ -219,7 +219,7 @@ fn Planner.start_group(edit self, rules: [FlatRule], take footprint: Footprint) 
 
   at = @group_of.size
   if rules[at].is_portable() {
-    @latest_groups[(rules[at].media, rules[at].body)] = @groups.size
+    @latest_groups[(rules[at].conditions, rules[at].body)] = @groups.size
   }
 
   @last_places.record(footprint, at)

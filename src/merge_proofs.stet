@@ -94,8 +94,8 @@ spec fn Planner.is_sound(self, rules: [FlatRule]) -> Bool {
     }
 }
 
-spec fn is_open_to(rule: FlatRule, media: Text?, body: [Declaration]) -> Bool {
-  rule.media == media and rule.body == body and is_portable(rule)
+spec fn is_open_to(rule: FlatRule, conditions: [Text], body: [Declaration]) -> Bool {
+  rule.conditions == conditions and rule.body == body and is_portable(rule)
 }
 
 // The next rule can move up to a group, or the group can move down to it, passing no competitor.
