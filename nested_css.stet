@@ -29,6 +29,7 @@ pub type Item =
   | declaration(Declaration)
   | rule(Text, List<Item>)
   | media(Text, List<Item>)
+  | supports(Text, List<Item>)
   | mixin(List<Item>)
 
 pub type Declaration = flat.Declaration
@@ -48,6 +49,11 @@ pub fn rule(selectors: Str, take items: List<Item>) -> Item { :rule(selectors, i
 // rule, around one, or inside another.
 pub fn media(queries: Str, take items: List<Item>) -> Item { :media(queries, items) }
 
+// Takes what would follow `@supports`, as in "(display: grid)". It goes wherever `media` can.
+pub fn supports(feature_test: Str, take items: List<Item>) -> Item {
+  :supports(feature_test, items)
+}
+
 // A reusable group, which acts as if its items were written wherever it's used. So its classes
 // belong to the component that uses it. For a mixin with parameters, return one from a function.
 pub fn mixin(take items: List<Item>) -> Item { :mixin(items) }
@@ -66,6 +72,7 @@ pub table Subject | noun: Str {
   component_name  | "name"
   selector        | "selector"
   media           | "media query"
+  feature_test    | "feature test"
   property        | "property"
   value           | "value"
 }

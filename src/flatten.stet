@@ -1,6 +1,7 @@
 // Turns components into a list of flat rules, with the declarations in the order they were written.
 
 import ../nested_css { Component, Item, Problem, Subject }
+import ./conditions { Condition }
 import ./flat { Declaration, Entry, FlatRule, FlatSelector }
 import ./names { ComponentName, LocalClass, Names }
 import ./nesting
@@ -21,6 +22,7 @@ type Context {
   selectors: List<Selector> = [],
   emitted: List<FlatSelector> = [],
   media: List<Query> = queries.everywhere,
+  feature_tests: List<Condition> = [],
 }
 
 pub fn flatten(components: [Component]) -> Flattened fails Problem {
@@ -127,6 +129,10 @@ fn Flattened.add_item(edit self, item: Item, context: Context, edit body: List<D
       @end_body(context, edit body)
       @add_block(inner, inside_media(written, context))
     }
+    :supports(written, inner) => {
+      @end_body(context, edit body)
+      @add_block(inner, inside_supports(written, context))
+    }
   }
 }
 
@@ -146,12 +152,15 @@ fn Flattened.end_body(edit self, context: Context, edit body: List<Declaration>)
 
 // Returns the heads of the blocks that go around what's written here, outermost first.
 fn Context.heads(self) -> List<Text> {
-  if queries.write(@media) is some(list) { ["@media {list}"] } else { [] }
+  var heads = List<Text>()
+  if queries.write(@media) is some(list) { heads.push("@media {list}") }
+  if not @feature_tests.is_empty() { heads.push("@supports {conditions.join(@feature_tests)}") }
+  heads
 }
 
 fn inside_rule(written: Str, outer: Context) -> Context fails Problem {
   claim if succeeds {
-    result.component == outer.component and result.media == outer.media
+    result == Context { ..outer, selectors: result.selectors, emitted: result.emitted }
   }
 
   claim if succeeds {
@@ -169,7 +178,7 @@ fn inside_rule(written: Str, outer: Context) -> Context fails Problem {
   }
 
   emitted = expanded.map(selector => emit(selector, outer.component))
-  Context { component: outer.component, selectors: expanded, emitted, media: outer.media }
+  Context { ..outer, selectors: expanded, emitted }
 }
 
 fn emit(selector: Selector, component: ComponentName) -> FlatSelector {
@@ -200,6 +209,19 @@ fn inside_media(written: Str, outer: Context) -> Context fails Problem {
 
   inner = queries.parse(written) catch e { fail outer.problem(:media, written, e.why) }
   Context { ..outer, media: queries.combine(outer.media, inner) }
+}
+
+fn inside_supports(written: Str, outer: Context) -> Context fails Problem {
+  claim if succeeds {
+    result == Context { ..outer, feature_tests: result.feature_tests }
+      and result.feature_tests == outer.feature_tests + [conditions.parse_feature_test(written)]
+  }
+
+  inner = conditions.parse_feature_test(written) catch e {
+    fail outer.problem(:feature_test, written, e.why)
+  }
+
+  Context { ..outer, feature_tests: outer.feature_tests + [inner] }
 }
 
 // Returns a declaration in the one spelling that bodies are compared by.

@@ -7,6 +7,7 @@ fn context_in(item: Item, outer: Context) -> Context? {
   match item {
     :rule(written, _) => inside_rule(written, outer) catch _ { return none }
     :media(written, _) => inside_media(written, outer) catch _ { return none }
+    :supports(written, _) => inside_supports(written, outer) catch _ { return none }
     :declaration(_) | :mixin(_) => outer
   }
 }
@@ -14,7 +15,9 @@ fn context_in(item: Item, outer: Context) -> Context? {
 fn top_context(component: Component) -> Context? {
   // The code starts from the same defaults, so a slip in those would otherwise go unseen.
   claim if result is some(context) {
-    context.selectors.is_empty() and every device: Device { any_holds(context.media, device) }
+    context.selectors.is_empty()
+      and context.feature_tests.is_empty()
+      and every device: Device { any_holds(context.media, device) }
   }
 
   Context { component: try ComponentName.of(component.name) }
@@ -42,7 +45,8 @@ spec fn item_has_class(item: Item, outer: Context, name: Text) -> Bool {
   context = context_in(item, outer) else return false
   match item {
     :declaration(_) => false
-    :mixin(inner) | :media(_, inner) => has_class(inner, inner.size, context, name)
+    :mixin(inner) | :media(_, inner) | :supports(_, inner) =>
+      has_class(inner, inner.size, context, name)
     :rule(_, inner) => {
       has_class(inner, inner.size, context, name)
         or any selector in context.selectors { names.has_class(selector, name) }
@@ -89,7 +93,8 @@ spec fn item_entries(item: Item, outer: Context) -> [Entry] {
         []
       }
     }
-    :mixin(inner) | :media(_, inner) | :rule(_, inner) => entries_in(inner, inner.size, context)
+    :mixin(inner) | :media(_, inner) | :supports(_, inner) | :rule(_, inner) =>
+      entries_in(inner, inner.size, context)
   }
 }
 

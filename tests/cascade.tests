@@ -1,7 +1,7 @@
 // Compiles random components, and checks that a model of a browser can't tell the sheet from the
 // source. The model works on text, and shares no code with the package.
 
-import nested_css { Component, Item, compile, media, mixin, rule, set, set_important }
+import nested_css { Component, Item, compile, media, mixin, rule, set, set_important, supports }
 import random { Rng }
 import ../src/flatten
 import ../src/merge
@@ -17,6 +17,7 @@ const properties: List<Text> = [
 
 const longhands: List<Text> = ["margin-top", "margin-left", "color", "--x"]
 const queries: List<Text> = ["screen", "(hover)", "print,(hover)", "not screen and (hover)"]
+const feature_tests: List<Text> = ["(gap: 0)", "not (gap: 0)", "(gap: 0) or (top: 0)"]
 
 table sets(property: Str, longhand: Str) -> Bool {
   "margin" | "margin-top" or "margin-left" => true
@@ -27,6 +28,13 @@ table sets(property: Str, longhand: Str) -> Bool {
 
 fn pick(edit rng: Rng, choices: [Text]) -> Text { choices[rng.below(choices.size)] }
 
+fn random_condition(edit rng: Rng, take items: List<Item>) -> Item {
+  match rng.below(2) {
+    0 => media(pick(edit rng, queries), items)
+    else => supports(pick(edit rng, feature_tests), items)
+  }
+}
+
 fn random_items(edit rng: Rng, count: Int, depth: Int, is_in_rule: Bool) -> List<Item> {
   List.filled_by(count, _ => {
     kind = rng.below(12)
@@ -35,7 +43,8 @@ fn random_items(edit rng: Rng, count: Int, depth: Int, is_in_rule: Bool) -> List
       (property, value) = (pick(edit rng, properties), rng.below(2))
       if rng.below(12) == 0 { set_important(property, value) } else { set(property, value) }
     } else if kind == 9 {
-      media(pick(edit rng, queries), random_items(edit rng, size, depth + 1, is_in_rule))
+      inner = random_items(edit rng, size, depth + 1, is_in_rule)
+      random_condition(edit rng, inner)
     } else if kind == 10 {
       mixin(random_items(edit rng, size, depth + 1, is_in_rule))
     } else {
@@ -45,7 +54,7 @@ fn random_items(edit rng: Rng, count: Int, depth: Int, is_in_rule: Bool) -> List
   })
 }
 
-data Browser { is_screen: Bool, can_hover: Bool, knows_odd: Bool }
+data Browser { is_screen: Bool, can_hover: Bool, knows_odd: Bool, has_gap: Bool }
 
 fn Browser.matches(self, list: Str) -> Bool {
   list.split(',').any(query => {
@@ -58,6 +67,36 @@ fn Browser.matches(self, list: Str) -> Bool {
       else => panic("the model doesn't know {term}")
     })
   })
+}
+
+// Works out a condition, starting with the innermost parentheses. It knows only what's valid CSS.
+fn Browser.holds(self, condition: Str) -> Bool {
+  if condition.find_last('(') is some(start) {
+    (inside, rest) = condition[start + 1..].cut(')')
+    return @holds("{condition[..start]}{@holds(inside)}{rest else panic("it isn't closed")}")
+  }
+
+  if condition is "not true" | "not false" { return condition == "not false" }
+  if condition.contains(" or ") {
+    return condition.split_text(" or ").map(term => @has(term)).has(true)
+  }
+
+  not condition.split_text(" and ").map(term => @has(term)).has(false)
+}
+
+fn Browser.has(self, term: Str) -> Bool {
+  match term.replace(": ", ":") {
+    "true" | "top:0" => true
+    "false" => false
+    "gap:0" => @has_gap
+    else => panic("the model doesn't know {term}")
+  }
+}
+
+// Whether what's in a block applies, going by the text before its brace.
+fn Browser.enters(self, head: Str) -> Bool {
+  if head.strip_prefix("@media ") is some(list) { return @matches(list) }
+  @holds(head.strip_prefix("@supports ") else panic("the model doesn't know {head}"))
 }
 
 // A declaration that the browser has kept, for one selector.
@@ -89,6 +128,9 @@ fn Browser.read_source(
       :media(list, inner) => if @matches(list) {
         @read_source(edit entries, inner, component, parents)
       }
+      :supports(condition, inner) => if @holds(condition) {
+        @read_source(edit entries, inner, component, parents)
+      }
       :rule(list, inner) => {
         own = list.replace(".", ".{component}__").split(',').map(selector => copy selector)
         selectors = parents.flat_map(parent => own.map(selector => selector.replace("&", parent)))
@@ -99,21 +141,25 @@ fn Browser.read_source(
 }
 
 fn Browser.read_sheet(self, css: Str) -> List<Entry> {
-  var entries = List<Entry>(), applies = true
-  for piece in css.split('}') {
+  // For each block that's open, whether its condition holds.
+  var entries = List<Entry>(), open = List<Bool>()
+  for piece in css.split('}').list()[..css.count("}")] {
     parts = piece.split('{').list()
-    if parts.size == 3 { applies = @matches(parts[0].trim_prefix("@media ")) }
+    if parts.size == 1 {
+      expect piece == "" and open.pop() is not none
+      continue
+    }
 
-    if piece.is_empty() {
-      applies = true
-    } else if applies {
-      selectors = parts[parts.size - 2].split(',').map(selector => copy selector)
-      for declaration in parts[parts.size - 1].split(';') {
-        @keep(edit entries, selectors, declaration)
-      }
+    for head in parts[..parts.size - 2] { open.push(@enters(head)) }
+    if open.has(false) { continue }
+
+    selectors = parts[parts.size - 2].split(',').map(selector => copy selector)
+    for declaration in parts[parts.size - 1].split(';') {
+      @keep(edit entries, selectors, declaration)
     }
   }
 
+  expect open == []
   entries
 }
 
@@ -181,6 +227,7 @@ test "so do the first sixty sheets, in every run" {
     is_screen: seed % 2 == 0,
     can_hover: seed % 3 > 0,
     knows_odd: seed % 5 > 0,
+    has_gap: seed % 7 > 2,
   })
 }
 
@@ -188,7 +235,8 @@ fn add_classes(edit found: Set<Text>, items: [Item], component: Str) {
   for item in items {
     match item {
       :declaration(_) => {}
-      :mixin(inner) | :media(_, inner) => add_classes(edit found, inner, component)
+      :mixin(inner) | :media(_, inner) | :supports(_, inner) =>
+        add_classes(edit found, inner, component)
       :rule(list, inner) => {
         for class in ["a", "b"] {
           if list.contains(".{class}") { found.add("{component} {class} {component}__{class}") }

@@ -1,0 +1,117 @@
+// Reads and writes feature tests.
+
+import scan { Scanner }
+import ./syntax { Invalid, eat_keyword, expected, skip_spaces }
+
+// Compact text. One with `not` or `or` at its top needs parentheses before `and` can join it.
+pub data Condition { text: Text, needs_parentheses: Bool }
+
+// Reads what would follow `@supports`.
+pub fn parse_feature_test(text: Str) -> Condition fails Invalid {
+  var input = scan.new(text)
+  read_to_end(edit input)
+}
+
+// Returns what follows `@supports` for tests that all have to hold.
+pub fn join(tests: [Condition]) -> Text {
+  if tests is [only] { return only.text }
+  tests.map(each => if each.needs_parentheses { "({each.text})" } else { each.text }).join(" and ")
+}
+
+fn read_to_end(edit input: Scanner) -> Condition {
+  condition = read_condition(edit input)
+  if not input.is_at_end() { fail expected(input, "the end of the condition") }
+  condition
+}
+
+// Reads terms with their operators, and the spaces around them.
+fn read_condition(edit input: Scanner) -> Condition {
+  if eat_operator(edit input, "not") {
+    return Condition { text: "not {read_term(edit input)}", needs_parentheses: true }
+  }
+
+  var terms: List<Text> = [read_term(edit input)]
+  (operator, other) = if is_at_operator(input, "or") { ("or", "and") } else { ("and", "or") }
+  while eat_operator(edit input, operator) { terms.push(read_term(edit input)) }
+  if is_at_operator(input, other) {
+    fail Invalid { why: "`and` and `or` can't be mixed without parentheses" }
+  }
+
+  Condition { text: terms.join(" {operator} "), needs_parentheses: operator == "or" }
+}
+
+// The space after it is required, since a browser reads `not(` as a function, which is never true.
+fn eat_operator(edit input: Scanner, operator: Str) -> Bool {
+  var ahead = input
+  is_next = eat_keyword(edit ahead, operator) and skip_spaces(edit ahead)
+  if is_next { input = ahead }
+  is_next
+}
+
+fn is_at_operator(input: Scanner, operator: Str) -> Bool {
+  var ahead = copy input
+  eat_operator(edit ahead, operator)
+}
+
+// Reads a pair of parentheses or a function such as `selector(…)`, and the spaces around it.
+fn read_term(edit input: Scanner) -> Text {
+  _ = skip_spaces(edit input)
+  function = eat_opening(edit input) else fail expected(input, "a condition in parentheses")
+  if function.lower_ascii() is "not" | "and" | "or" {
+    fail Invalid { why: "`{function}` needs a space after it" }
+  }
+
+  inside = if function.is_empty() {
+    read_inside(edit input)
+  } else {
+    syntax.read_parenthesized(edit input)
+  }
+
+  if inside.is_empty() { fail Invalid { why: "a condition is empty" } }
+  _ = skip_spaces(edit input)
+  "{function}({inside})"
+}
+
+// Consumes an opening parenthesis and the name of its function, which may be empty. It leaves
+// `url(` alone, since a browser ends that by other rules.
+fn eat_opening(edit input: Scanner) -> Text? {
+  var ahead = input
+  function = ahead.eat_chars_while(syntax.is_name_char)
+  is_function = syntax.is_plain_identifier(function) and not function.equals_no_case_ascii("url")
+  if not ((function.is_empty() or is_function) and ahead.eat("(")) { return none }
+  input = ahead
+  function
+}
+
+// Reads what follows an opening parenthesis, and consumes the closing one.
+fn read_inside(edit input: Scanner) -> Text {
+  _ = skip_spaces(edit input)
+  if eat_feature_name(edit input) is some(name) {
+    // Older browsers take `(--x: )`, and drop `(--x:)`.
+    had_space = skip_spaces(edit input)
+    value = syntax.read_parenthesized(edit input)
+    return "{name}:{if had_space and value.is_empty() { " " } else { value }}"
+  }
+
+  if not is_at_condition(input) { return syntax.read_parenthesized(edit input) }
+
+  condition = read_condition(edit input)
+  if not input.eat(")") { fail expected(input, "`)`") }
+  condition.text
+}
+
+// Consumes a name and its colon. That's the only colon whose spaces are sure to mean nothing.
+fn eat_feature_name(edit input: Scanner) -> Text? {
+  var ahead = input
+  _ = syntax.read_name(edit ahead)
+  name = ahead.text_since(input.offset())
+  _ = skip_spaces(edit ahead)
+  if name.is_empty() or not ahead.eat(":") { return none }
+  input = ahead
+  name
+}
+
+fn is_at_condition(input: Scanner) -> Bool {
+  var ahead = copy input
+  is_at_operator(input, "not") or eat_opening(edit ahead) is not none
+}
