@@ -30,6 +30,7 @@ pub type Item =
   | rule(Text, List<Item>)
   | media(Text, List<Item>)
   | supports(Text, List<Item>)
+  | container(Text, List<Item>)
   | mixin(List<Item>)
 
 pub type Declaration = flat.Declaration
@@ -54,6 +55,10 @@ pub fn supports(feature_test: Str, take items: List<Item>) -> Item {
   :supports(feature_test, items)
 }
 
+// Takes what would follow `@container`, as in "card (min-width: {em(30)})". The name is optional,
+// and isn't local. It goes wherever `media` can.
+pub fn container(query: Str, take items: List<Item>) -> Item { :container(query, items) }
+
 // A reusable group, which acts as if its items were written wherever it's used. So its classes
 // belong to the component that uses it. For a mixin with parameters, return one from a function.
 pub fn mixin(take items: List<Item>) -> Item { :mixin(items) }
@@ -73,6 +78,7 @@ pub table Subject | noun: Str {
   selector        | "selector"
   media           | "media query"
   feature_test    | "feature test"
+  container       | "container query"
   property        | "property"
   value           | "value"
 }

@@ -1,4 +1,4 @@
-// Reads and writes feature tests.
+// Reads and writes feature tests and container queries.
 
 import scan { Scanner }
 import ./syntax { Invalid, eat_keyword, expected, skip_spaces }
@@ -16,6 +16,21 @@ pub fn parse_feature_test(text: Str) -> Condition fails Invalid {
 pub fn join(tests: [Condition]) -> Text {
   if tests is [only] { return only.text }
   tests.map(each => if each.needs_parentheses { "({each.text})" } else { each.text }).join(" and ")
+}
+
+// Reads what would follow `@container`, and returns it compacted.
+pub fn parse_container_query(text: Str) -> Text fails Invalid {
+  var input = scan.new(text)
+  _ = skip_spaces(edit input)
+  if is_at_operator(input, "not") or is_at_opening(input) { return read_to_end(edit input).text }
+
+  name = syntax.read_identifier(edit input, "a container's name or a condition in parentheses")
+  if syntax.is_reserved(name) or is_operator(name) {
+    fail Invalid { why: "a container can't be named `{name}`" }
+  }
+
+  if not skip_spaces(edit input) { fail expected(input, "a space and a condition") }
+  "{syntax.identifier(name)} {read_to_end(edit input).text}"
 }
 
 fn read_to_end(edit input: Scanner) -> Condition {
@@ -40,6 +55,8 @@ fn read_condition(edit input: Scanner) -> Condition {
   Condition { text: terms.join(" {operator} "), needs_parentheses: operator == "or" }
 }
 
+fn is_operator(word: Str) -> Bool { word.lower_ascii() is "not" | "and" | "or" }
+
 // The space after it is required, since a browser reads `not(` as a function, which is never true.
 fn eat_operator(edit input: Scanner, operator: Str) -> Bool {
   var ahead = input
@@ -57,11 +74,9 @@ fn is_at_operator(input: Scanner, operator: Str) -> Bool {
 fn read_term(edit input: Scanner) -> Text {
   _ = skip_spaces(edit input)
   function = eat_opening(edit input) else fail expected(input, "a condition in parentheses")
-  if function.lower_ascii() is "not" | "and" | "or" {
-    fail Invalid { why: "`{function}` needs a space after it" }
-  }
+  if is_operator(function) { fail Invalid { why: "`{function}` needs a space after it" } }
 
-  inside = if function.is_empty() {
+  inside = if function.lower_ascii() is "" | "style" | "scroll-state" {
     read_inside(edit input)
   } else {
     syntax.read_parenthesized(edit input)
@@ -83,7 +98,12 @@ fn eat_opening(edit input: Scanner) -> Text? {
   function
 }
 
-// Reads what follows an opening parenthesis, and consumes the closing one.
+fn is_at_opening(input: Scanner) -> Bool {
+  var ahead = copy input
+  eat_opening(edit ahead) is not none
+}
+
+// Reads a feature or a condition that follows an opening parenthesis, and consumes the closing one.
 fn read_inside(edit input: Scanner) -> Text {
   _ = skip_spaces(edit input)
   if eat_feature_name(edit input) is some(name) {
@@ -111,7 +131,13 @@ fn eat_feature_name(edit input: Scanner) -> Text? {
   name
 }
 
+// A function may start a condition, or a range such as `calc(1em + 1px) < width`.
 fn is_at_condition(input: Scanner) -> Bool {
   var ahead = copy input
-  is_at_operator(input, "not") or eat_opening(edit ahead) is not none
+  function = eat_opening(edit ahead) else return is_at_operator(input, "not")
+  if function.is_empty() { return true }
+
+  _ = syntax.read_parenthesized(edit ahead)
+  _ = skip_spaces(edit ahead)
+  ahead.peek() is not some('<' | '>' | '=' | '/')
 }

@@ -64,3 +64,43 @@ test "`and` and `or` can't share a level, however deep it is" {
     why: "`and` and `or` can't be mixed without parentheses",
   }
 }
+
+test parse_container_query {
+  " Card\n( min-width : 30em ) "         => "Card (min-width:30em)"
+  "(10em  <= width < 20em)"              => "(10em <= width < 20em)"
+  "(calc( 1em + 1px ) < width)"          => "(calc(1em + 1px) < width)"
+  "NOT (a: b)"                           => "not (a:b)"
+  "not-card not (a: b)"                  => "not-card not (a:b)"
+  `\31 a (a: b)`                         => `\31 a (a:b)`
+  "style( --dark: 1 )"                   => "style(--dark:1)"
+  "style (--dark: 1)"                    => "style (--dark:1)"
+  "card style(--a) AND (a: b)"           => "card style(--a) and (a:b)"
+  "(style(--a: 1) OR (a: b))"            => "(style(--a:1) or (a:b))"
+  "style((--a: b: c) and (not (--d: )))" => "style((--a:b: c) and (not (--d: )))"
+  "style(--font: a , b)"                 => "style(--font:a,b)"
+  "scroll-state(stuck: top)"             => "scroll-state(stuck:top)"
+}
+
+test "an unreadable container query is refused" {
+  text = each(
+    "",
+    "card",
+    "min-width: 1px",
+    "card (min-width: 1px",
+    "card wide (a: b)",
+    "1a (a: b)",
+    "'card' (a: b)",
+    "None (a: b)",
+    "inherit (a: b)",
+    "and (a: b)",
+    `\6e ot (a: b)`,
+    "not not (a: b)",
+    "a (a: b), b (a: b)",
+    "style()",
+    "url(a)",
+    "card (a) and (b) or (c)",
+    "style((--a) or (--b) and (--c))",
+    "(style(--a) or (b) and (c))",
+  )
+  expect parse_container_query(text) fails Invalid { .. }
+}

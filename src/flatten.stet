@@ -23,6 +23,7 @@ type Context {
   emitted: List<FlatSelector> = [],
   media: List<Query> = queries.everywhere,
   feature_tests: List<Condition> = [],
+  container_queries: List<Text> = [],
 }
 
 pub fn flatten(components: [Component]) -> Flattened fails Problem {
@@ -133,6 +134,10 @@ fn Flattened.add_item(edit self, item: Item, context: Context, edit body: List<D
       @end_body(context, edit body)
       @add_block(inner, inside_supports(written, context))
     }
+    :container(written, inner) => {
+      @end_body(context, edit body)
+      @add_block(inner, inside_container(written, context))
+    }
   }
 }
 
@@ -150,11 +155,13 @@ fn Flattened.end_body(edit self, context: Context, edit body: List<Declaration>)
   }
 }
 
-// Returns the heads of the blocks that go around what's written here, outermost first.
+// Returns the heads of the blocks that go around what's written here, outermost first. Container
+// queries aren't joined, since each may ask a different container.
 fn Context.heads(self) -> List<Text> {
   var heads = List<Text>()
   if queries.write(@media) is some(list) { heads.push("@media {list}") }
   if not @feature_tests.is_empty() { heads.push("@supports {conditions.join(@feature_tests)}") }
+  for query in @container_queries { heads.push("@container {query}") }
   heads
 }
 
@@ -222,6 +229,20 @@ fn inside_supports(written: Str, outer: Context) -> Context fails Problem {
   }
 
   Context { ..outer, feature_tests: outer.feature_tests + [inner] }
+}
+
+fn inside_container(written: Str, outer: Context) -> Context fails Problem {
+  claim if succeeds {
+    result == Context { ..outer, container_queries: result.container_queries }
+      and result.container_queries
+        == outer.container_queries + [conditions.parse_container_query(written)]
+  }
+
+  inner = conditions.parse_container_query(written) catch e {
+    fail outer.problem(:container, written, e.why)
+  }
+
+  Context { ..outer, container_queries: outer.container_queries + [inner] }
 }
 
 // Returns a declaration in the one spelling that bodies are compared by.

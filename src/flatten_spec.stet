@@ -8,6 +8,7 @@ fn context_in(item: Item, outer: Context) -> Context? {
     :rule(written, _) => inside_rule(written, outer) catch _ { return none }
     :media(written, _) => inside_media(written, outer) catch _ { return none }
     :supports(written, _) => inside_supports(written, outer) catch _ { return none }
+    :container(written, _) => inside_container(written, outer) catch _ { return none }
     :declaration(_) | :mixin(_) => outer
   }
 }
@@ -17,6 +18,7 @@ fn top_context(component: Component) -> Context? {
   claim if result is some(context) {
     context.selectors.is_empty()
       and context.feature_tests.is_empty()
+      and context.container_queries.is_empty()
       and every device: Device { any_holds(context.media, device) }
   }
 
@@ -45,7 +47,7 @@ spec fn item_has_class(item: Item, outer: Context, name: Text) -> Bool {
   context = context_in(item, outer) else return false
   match item {
     :declaration(_) => false
-    :mixin(inner) | :media(_, inner) | :supports(_, inner) =>
+    :mixin(inner) | :media(_, inner) | :supports(_, inner) | :container(_, inner) =>
       has_class(inner, inner.size, context, name)
     :rule(_, inner) => {
       has_class(inner, inner.size, context, name)
@@ -93,8 +95,11 @@ spec fn item_entries(item: Item, outer: Context) -> [Entry] {
         []
       }
     }
-    :mixin(inner) | :media(_, inner) | :supports(_, inner) | :rule(_, inner) =>
-      entries_in(inner, inner.size, context)
+    :mixin(inner)
+      | :media(_, inner)
+      | :supports(_, inner)
+      | :container(_, inner)
+      | :rule(_, inner) => entries_in(inner, inner.size, context)
   }
 }
 

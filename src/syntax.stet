@@ -50,6 +50,12 @@ pub fn is_plain_identifier(text: Str) -> Bool {
   text is not "" | "-" and text.chars.all(is_name_char) and not starts_like_number(text)
 }
 
+// Whether CSS keeps a word for itself, so that neither a container nor an animation can have it.
+pub fn is_reserved(name: Str) -> Bool {
+  name.lower_ascii() is "none" | "default" | "inherit" | "initial" | "unset" | "revert"
+    | "revert-layer" | "revert-rule"
+}
+
 // Reads a run of name characters, which may be empty, and decodes its escapes.
 pub fn read_name(edit input: Scanner) -> Text {
   var name: Text = input.eat_chars_while(is_name_char)

@@ -1,7 +1,9 @@
 // Compiles random components, and checks that a model of a browser can't tell the sheet from the
 // source. The model works on text, and shares no code with the package.
 
-import nested_css { Component, Item, compile, media, mixin, rule, set, set_important, supports }
+import nested_css {
+  Component, Item, compile, container, media, mixin, rule, set, set_important, supports,
+}
 import random { Rng }
 import ../src/flatten
 import ../src/merge
@@ -18,6 +20,7 @@ const properties: List<Text> = [
 const longhands: List<Text> = ["margin-top", "margin-left", "color", "--x"]
 const queries: List<Text> = ["screen", "(hover)", "print,(hover)", "not screen and (hover)"]
 const feature_tests: List<Text> = ["(gap: 0)", "not (gap: 0)", "(gap: 0) or (top: 0)"]
+const container_queries: List<Text> = ["(width > 1px)", "card (width > 1px)", "not (width > 1px)"]
 
 table sets(property: Str, longhand: Str) -> Bool {
   "margin" | "margin-top" or "margin-left" => true
@@ -29,9 +32,10 @@ table sets(property: Str, longhand: Str) -> Bool {
 fn pick(edit rng: Rng, choices: [Text]) -> Text { choices[rng.below(choices.size)] }
 
 fn random_condition(edit rng: Rng, take items: List<Item>) -> Item {
-  match rng.below(2) {
+  match rng.below(3) {
     0 => media(pick(edit rng, queries), items)
-    else => supports(pick(edit rng, feature_tests), items)
+    1 => supports(pick(edit rng, feature_tests), items)
+    else => container(pick(edit rng, container_queries), items)
   }
 }
 
@@ -54,7 +58,15 @@ fn random_items(edit rng: Rng, count: Int, depth: Int, is_in_rule: Bool) -> List
   })
 }
 
-data Browser { is_screen: Bool, can_hover: Bool, knows_odd: Bool, has_gap: Bool }
+// The element's nearest container may be wide, and so may the one that's named `card`.
+data Browser {
+  is_screen: Bool,
+  can_hover: Bool,
+  knows_odd: Bool,
+  has_gap: Bool,
+  is_wide: Bool,
+  is_card_wide: Bool,
+}
 
 fn Browser.matches(self, list: Str) -> Bool {
   list.split(',').any(query => {
@@ -71,6 +83,10 @@ fn Browser.matches(self, list: Str) -> Bool {
 
 // Works out a condition, starting with the innermost parentheses. It knows only what's valid CSS.
 fn Browser.holds(self, condition: Str) -> Bool {
+  if condition.strip_prefix("card ") is some(rest) {
+    return Browser { ..self, is_wide: @is_card_wide }.holds(rest)
+  }
+
   if condition.find_last('(') is some(start) {
     (inside, rest) = condition[start + 1..].cut(')')
     return @holds("{condition[..start]}{@holds(inside)}{rest else panic("it isn't closed")}")
@@ -89,6 +105,7 @@ fn Browser.has(self, term: Str) -> Bool {
     "true" | "top:0" => true
     "false" => false
     "gap:0" => @has_gap
+    "width > 1px" => @is_wide
     else => panic("the model doesn't know {term}")
   }
 }
@@ -96,6 +113,7 @@ fn Browser.has(self, term: Str) -> Bool {
 // Whether what's in a block applies, going by the text before its brace.
 fn Browser.enters(self, head: Str) -> Bool {
   if head.strip_prefix("@media ") is some(list) { return @matches(list) }
+  if head.strip_prefix("@container ") is some(query) { return @holds(query) }
   @holds(head.strip_prefix("@supports ") else panic("the model doesn't know {head}"))
 }
 
@@ -128,7 +146,7 @@ fn Browser.read_source(
       :media(list, inner) => if @matches(list) {
         @read_source(edit entries, inner, component, parents)
       }
-      :supports(condition, inner) => if @holds(condition) {
+      :supports(condition, inner) | :container(condition, inner) => if @holds(condition) {
         @read_source(edit entries, inner, component, parents)
       }
       :rule(list, inner) => {
@@ -228,6 +246,8 @@ test "so do the first sixty sheets, in every run" {
     can_hover: seed % 3 > 0,
     knows_odd: seed % 5 > 0,
     has_gap: seed % 7 > 2,
+    is_wide: seed % 4 > 1,
+    is_card_wide: seed % 8 > 3,
   })
 }
 
@@ -235,7 +255,7 @@ fn add_classes(edit found: Set<Text>, items: [Item], component: Str) {
   for item in items {
     match item {
       :declaration(_) => {}
-      :mixin(inner) | :media(_, inner) | :supports(_, inner) =>
+      :mixin(inner) | :media(_, inner) | :supports(_, inner) | :container(_, inner) =>
         add_classes(edit found, inner, component)
       :rule(list, inner) => {
         for class in ["a", "b"] {

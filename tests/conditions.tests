@@ -1,6 +1,6 @@
 // Checks how conditions of different kinds are written around rules, and when those are merged.
 
-import nested_css { Component, Item, Problem, compile, media, rule, set, supports }
+import nested_css { Component, Item, Problem, compile, container, media, rule, set, supports }
 
 fn css_of(take items: List<Item>) -> Text { compile([Component { name: "c", items }]).css }
 
@@ -37,4 +37,49 @@ test "an unreadable feature test is refused, even where it can't apply" {
   message = css_of([media(each("all", "not all"), [supports(written, [])])]) catch e { "{e}" }
   expect message.starts_with("in the component c, the feature test `{written}` is refused")
   expect css_of([supports("(gap: 0)", [top])]) fails Problem { subject: :property, .. }
+}
+
+test "container queries go innermost, each in a block of its own" {
+  tall = supports("not (float: left)", [container("(min-height: 10em)", [top])])
+  laid_out = supports("(display: grid) or (display: flex)", [media("screen", [tall])])
+  expect css_of([rule(".x", [container("card (min-width: 30em)", [laid_out])])])
+    == `@media screen{@supports ((display:grid) or (display:flex)) and (not (float:left)){`
+      + `@container card (min-width:30em){@container (min-height:10em){.c__x{top:0}}}}}`
+}
+
+test "neighbors share the outer containers that they have in common" {
+  inner: List<Item> = [container("(b)", [top]), set("top", 1), container("(c)", [top])]
+  expect css_of([rule("p", [container("(a)", inner)])])
+    == `@container (a){@container (b){p{top:0}}p{top:1}@container (c){p{top:0}}}`
+}
+
+test "a rule in a container query blocks a merge under other conditions" {
+  between = rule(".m", [container("(min-width: 1px)", [set("inset", "1px")])])
+  expect css_of([gapped(".a"), between, gapped(".b"), rule(".d", [top])])
+    == `@supports (gap:0){.c__a{top:0}}@container (min-width:1px){.c__m{inset:1px}}`
+      + `@supports (gap:0){.c__b{top:0}}.c__d{top:0}`
+}
+
+test "rules merge only under the same container queries, whose names are global" {
+  items: List<Item> = [container("card (a)", [rule(".x", [top])])]
+  expect compile([Component { name: "m", items }, Component { name: "n", items }]).css
+    == `@container card (a){.m__x,.n__x{top:0}}`
+
+  first = container("(a)", [rule("a", [top])])
+  inner: List<Item> = [rule("b", [top])]
+  second = each(container("card (a)", inner), supports("(a)", inner), media("(a)", inner))
+  expect css_of([first, second]) == css_of([first]) + css_of([second])
+}
+
+test "a style query asks for a value as the sheet sets it" {
+  value = "a , f( b )"
+  expect css_of([rule("p", [set("--x", value), container("style(--x: {value})", [top])])])
+    == `p{--x:a,f(b)}@container style(--x:a,f(b)){p{top:0}}`
+}
+
+test "an unreadable container query is refused" {
+  message = css_of([container("card (min-width: 1px", [])]) catch e { "{e}" }
+  expect message
+    == "in the component c, the container query `card (min-width: 1px` is refused: "
+      + "expected `)`, but found the end"
 }

@@ -1,7 +1,7 @@
 // Checks that no text which is accepted can reach beyond its place in the sheet. The judge is a
 // model of a browser's tokenizer, which shares no code with the package.
 
-import nested_css { Component, Item, compile, media, quoted, rule, set, url }
+import nested_css { Component, Item, compile, container, media, quoted, rule, set, supports, url }
 
 fn is_newline(byte: u8?) -> Bool { byte is some('\n' | '\r' | 0x0c) }
 
@@ -87,11 +87,26 @@ test outline {
   `a:url(x"){}b{}`        => `{}{}`
 }
 
-type Place = selector | pseudo_class | argument | attribute | query | condition | property | value
+type Place =
+  | selector
+  | pseudo_class
+  | argument
+  | attribute
+  | query
+  | condition
+  | property
+  | value
+  | feature_test
+  | feature
+  | feature_value
+  | container_query
+  | container_name
+  | style
 
 // Returns a sheet with the text in one place, or none if that's refused.
 fn sheet_with(text: Str, place: Place) -> Text? {
-  var queries = "screen", selector = "a", property = "top", value = "0"
+  var queries = "screen", feature_test = "(a)", container_query = "(a)"
+  var selector = "a", property = "top", value = "0"
   match place {
     :selector => selector = text
     :pseudo_class => selector = "a:{text}"
@@ -101,10 +116,17 @@ fn sheet_with(text: Str, place: Place) -> Text? {
     :condition => queries = "({text})"
     :property => property = text
     :value => value = text
+    :feature_test => feature_test = text
+    :feature => feature_test = "({text})"
+    :feature_value => feature_test = "(a: {text})"
+    :container_query => container_query = text
+    :container_name => container_query = "{text} (a)"
+    :style => container_query = "style({text})"
   }
 
+  nested = rule("p", [rule(selector, [set(property, value), set("left", 0)])])
   items: List<Item> = [
-    media(queries, [rule("p", [rule(selector, [set(property, value), set("left", 0)])])]),
+    media(queries, [supports(feature_test, [container(container_query, [nested])])]),
     rule("b", [set("right", 0)]),
   ]
 
@@ -112,7 +134,7 @@ fn sheet_with(text: Str, place: Place) -> Text? {
 }
 
 fn spills(text: Str, place: Place) -> Bool {
-  sheet_with(text, place) is some(css) and outline(css) != `{{;}}{}`
+  sheet_with(text, place) is some(css) and outline(css) != `{{{{;}}}}{}`
 }
 
 // The last few are harmless only as long as they're read as addresses, or only if they aren't.
@@ -149,6 +171,6 @@ test "each place accepts some piece" {
 
 test "any text that's quoted is accepted, and stays in its place" (text: Text) {
   for value in [quoted(text), url(text)] {
-    expect sheet_with(value, :value) is some(css) and outline(css) == `{{;}}{}`
+    expect sheet_with(value, :value) is some(css) and outline(css) == `{{{{;}}}}{}`
   }
 }
