@@ -31,7 +31,10 @@ pub type Item =
   | media(Text, List<Item>)
   | supports(Text, List<Item>)
   | container(Text, List<Item>)
+  | keyframes(Text, List<Frame>)
   | mixin(List<Item>)
+
+pub data Frame { offsets: Text, items: List<Item> }
 
 pub type Declaration = flat.Declaration
 
@@ -59,18 +62,32 @@ pub fn supports(feature_test: Str, take items: List<Item>) -> Item {
 // and isn't local. It goes wherever `media` can.
 pub fn container(query: Str, take items: List<Item>) -> Item { :container(query, items) }
 
-// A reusable group, which acts as if its items were written wherever it's used. So its classes
-// belong to the component that uses it. For a mixin with parameters, return one from a function.
+// An animation, whose name is local to the component. It goes wherever a rule can, except inside a
+// container query. If a name is defined again, the last definition that applies wins.
+pub fn keyframes(name: Str, take frames: List<Frame>) -> Item { :keyframes(name, frames) }
+
+// Takes offsets such as "from, 50%", and declarations or mixins of them.
+pub fn frame(offsets: Str, take items: List<Item>) -> Frame { Frame { offsets, items } }
+
+// A reusable group, which acts as if its items were written wherever it's used. So its classes and
+// animations belong to the component that uses it. For parameters, return a mixin from a function.
 pub fn mixin(take items: List<Item>) -> Item { :mixin(items) }
 
 pub type LocalClass = names.LocalClass
+pub type LocalAnimation = names.LocalAnimation
 
-// `names` has every local class that a selector mentions, in the order they first appear.
-pub data Sheet { css: Text, names: Map<LocalClass, Text> }
+// `names` has every local class that a selector mentions, and `animations` every animation that's
+// defined, in the order they first appear.
+pub data Sheet { css: Text, names: Map<LocalClass, Text>, animations: Map<LocalAnimation, Text> }
 
 // Returns what to put in a class attribute, or none if the component has no such local class.
 pub fn Sheet.class_name(self, component: Str, class: Str) -> Str? {
   try @names.get(LocalClass { component: try names.ComponentName.of(component), name: class })
+}
+
+// Returns an animation's name in the sheet, or none if the component doesn't define it.
+pub fn Sheet.animation_name(self, component: Str, name: Str) -> Str? {
+  try @animations.get(LocalAnimation { component: try names.ComponentName.of(component), name })
 }
 
 pub table Subject | noun: Str {
@@ -79,6 +96,8 @@ pub table Subject | noun: Str {
   media           | "media query"
   feature_test    | "feature test"
   container       | "container query"
+  animation       | "animation"
+  offset          | "offset"
   property        | "property"
   value           | "value"
 }
@@ -96,13 +115,14 @@ Problem is Shown {
 pub fn compile(components: [Component]) -> Sheet fails Problem {
   // The CSS is the source's declarations, in their order but for merges that pass no competitor.
   claim if succeeds {
-    any source: List<flat.FlatRule>, merged: merge.Merged {
+    any source: List<flat.FlatRule>, merged: merge.Merged, sheet: flat.FlatSheet {
       flat.entries(source) == flatten.written_entries(components)
         and merged.keeps_order(source)
         and merged.keeps_bodies(source)
         and merged.adds_nothing(source)
         and merged.joins_only_portable(source)
-        and result.css.bytes == flat.sheet_text(merged.rules, merged.rules.size)
+        and sheet.rules == merged.rules
+        and result.css.bytes == flat.sheet_text(sheet, sheet.rules.size + sheet.animations.size)
     }
   }
 
@@ -137,5 +157,14 @@ pub fn compile(components: [Component]) -> Sheet fails Problem {
   }
 
   flattened = flatten.flatten(components)
-  Sheet { css: flat.write(merge.merge(flattened.rules).rules), names: flattened.names.emitted }
+  sheet = flat.FlatSheet {
+    rules: merge.merge(flattened.rules).rules,
+    animations: flattened.animations,
+  }
+
+  Sheet {
+    css: flat.write(sheet),
+    names: flattened.names.emitted,
+    animations: flattened.animation_names.emitted,
+  }
 }

@@ -1,4 +1,4 @@
-// Rules with nothing nested in them, and the CSS text for them.
+// Rules and animations with nothing nested in them, and the CSS text for them.
 
 import ./specificity { Specificity }
 
@@ -11,6 +11,14 @@ pub data FlatSelector { text: Text, specificity: Specificity?, is_portable: Bool
 pub data FlatRule { conditions: List<Text>, selectors: List<FlatSelector>, body: List<Declaration> }
 
 pub fn FlatRule.is_portable(self) -> Bool { @selectors.all(selector => selector.is_portable) }
+
+pub data FlatFrame { offsets: Text, body: List<Declaration> }
+
+// The name is the emitted one, with any escapes that it needs.
+pub data FlatAnimation { conditions: List<Text>, name: Text, frames: List<FlatFrame> }
+
+// A position in the sheet counts the rules, and then the animations.
+pub data FlatSheet { rules: List<FlatRule>, animations: List<FlatAnimation> }
 
 // A declaration and where it applies, for claims.
 pub spec data Entry {
@@ -33,24 +41,37 @@ pub spec fn body_entries(
   body.map(declaration => Entry { conditions, selectors, declaration })
 }
 
-// The text of the first `count` rules, in order. Neighbors share the outer blocks that they have in
-// common.
-pub spec fn sheet_text(rules: [FlatRule], count: Int) -> [u8] {
-  if not (0 < count <= rules.size) { return [] }
-  sheet_text(rules, count - 1) + text_at(rules, count - 1)
+// The text of the first `count` rules and animations, in order. Neighbors share the outer blocks
+// that they have in common.
+pub spec fn sheet_text(sheet: FlatSheet, count: Int) -> [u8] {
+  if not (0 < count <= sheet.rules.size + sheet.animations.size) { return [] }
+  sheet_text(sheet, count - 1) + text_at(sheet, count - 1)
 }
 
-spec fn text_at(rules: [FlatRule], at: Int) -> [u8] {
-  rule = rules.get(at) else return []
-  own = rule.conditions
-  opening_text(own[own.common_prefix(conditions_at(rules, at - 1)).size..])
-    + rule_text(rule)
-    + closing_text(own.size - own.common_prefix(conditions_at(rules, at + 1)).size)
+spec fn text_at(sheet: FlatSheet, at: Int) -> [u8] {
+  own = conditions_at(sheet, at)
+  opening_text(own[own.common_prefix(conditions_at(sheet, at - 1)).size..])
+    + bare_text_at(sheet, at)
+    + closing_text(own.size - own.common_prefix(conditions_at(sheet, at + 1)).size)
 }
 
 // There are none beyond the ends of the sheet.
-fn conditions_at(rules: [FlatRule], at: Int) -> [Text] {
-  if 0 <= at < rules.size { rules[at].conditions } else { [] }
+spec fn conditions_at(sheet: FlatSheet, at: Int) -> [Text] {
+  if sheet.rules.get(at) is some(rule) { return rule.conditions }
+  if sheet.animations.get(at - sheet.rules.size) is some(animation) {
+    animation.conditions
+  } else {
+    []
+  }
+}
+
+spec fn bare_text_at(sheet: FlatSheet, at: Int) -> [u8] {
+  if sheet.rules.get(at) is some(rule) { return rule_text(rule) }
+  if sheet.animations.get(at - sheet.rules.size) is some(animation) {
+    animation_text(animation)
+  } else {
+    []
+  }
 }
 
 spec fn opening_text(heads: [Text]) -> [u8] {
@@ -69,6 +90,18 @@ spec fn rule_text(rule: FlatRule) -> [u8] {
     + ['}']
 }
 
+spec fn animation_text(animation: FlatAnimation) -> [u8] {
+  "@keyframes ".bytes
+    + animation.name.bytes
+    + ['{']
+    + animation.frames.map(frame_text).join("")
+    + ['}']
+}
+
+spec fn frame_text(frame: FlatFrame) -> [u8] {
+  frame.offsets.bytes + ['{'] + frame.body.map(declaration_text).join(";") + ['}']
+}
+
 spec fn declaration_text(declaration: Declaration) -> [u8] {
   declaration.property.bytes
     + [':']
@@ -76,29 +109,45 @@ spec fn declaration_text(declaration: Declaration) -> [u8] {
     + (if declaration.is_important { "!important".bytes } else { [] })
 }
 
-pub fn write(rules: [FlatRule]) -> Text {
-  claim result.bytes == sheet_text(rules, rules.size)
+pub fn write(sheet: FlatSheet) -> Text {
+  claim result.bytes == sheet_text(sheet, sheet.rules.size + sheet.animations.size)
 
   var css = ""
-  for at in 0..rules.size { css.add(write_at(rules, at)) }
+  for at in 0..sheet.rules.size + sheet.animations.size { css.add(write_at(sheet, at)) }
 
   css
 }
 
-fn write_at(rules: [FlatRule], at: Size) -> Text {
-  require at < rules.size
+fn write_at(sheet: FlatSheet, at: Size) -> Text {
+  require at < sheet.rules.size + sheet.animations.size
 
-  claim result.bytes == text_at(rules, at)
+  claim result.bytes == text_at(sheet, at)
 
-  own = rules[at].conditions
-  already_open = own.common_prefix(conditions_at(rules, at - 1)).size
-  left_open = own.common_prefix(conditions_at(rules, at + 1)).size
+  own = sheet.heads_at(at)
+  already_open = own.common_prefix(sheet.heads_at(at - 1)).size
+  left_open = own.common_prefix(sheet.heads_at(at + 1)).size
 
   var text = ""
   for head in own[already_open..] { text.add("{head}\{") }
-  text.add(write_rule(rules[at]))
+  text.add(write_bare(sheet, at))
   for _ in left_open..own.size { text.push('}') }
   text
+}
+
+fn FlatSheet.heads_at(self, at: Int) -> [Text] {
+  claim result == conditions_at(self, at)
+
+  if not (0 <= at < @rules.size + @animations.size) { return [] }
+  if at < @rules.size { @rules[at].conditions } else { @animations[at - @rules.size].conditions }
+}
+
+fn write_bare(sheet: FlatSheet, at: Size) -> Text {
+  require at < sheet.rules.size + sheet.animations.size
+
+  claim result.bytes == bare_text_at(sheet, at)
+
+  if at < sheet.rules.size { return write_rule(sheet.rules[at]) }
+  write_animation(sheet.animations[at - sheet.rules.size])
 }
 
 fn write_rule(rule: FlatRule) -> Text {
@@ -106,6 +155,18 @@ fn write_rule(rule: FlatRule) -> Text {
 
   selectors = rule.selectors.map(selector => selector.text[..]).join(",")
   "{selectors}\{{rule.body.map(write_declaration).join(";")}}"
+}
+
+fn write_animation(animation: FlatAnimation) -> Text {
+  claim result.bytes == animation_text(animation)
+
+  "@keyframes {animation.name}\{{animation.frames.map(write_frame).join("")}}"
+}
+
+fn write_frame(frame: FlatFrame) -> Text {
+  claim result.bytes == frame_text(frame)
+
+  "{frame.offsets}\{{frame.body.map(write_declaration).join(";")}}"
 }
 
 fn write_declaration(declaration: Declaration) -> Text {

@@ -1,11 +1,13 @@
 // Writes an empty rule `p` under each set of conditions, which are given as words.
 fn written(conditions: [Str]) -> Text {
   selector = FlatSelector { text: "p", specificity: none, is_portable: true }
-  write(conditions.map(words => FlatRule {
+  rules = conditions.map(words => FlatRule {
     conditions: words.words().map(word => copy word),
     selectors: [selector],
     body: [],
-  }))
+  })
+
+  write(FlatSheet { rules, animations: [] })
 }
 
 test written {

@@ -1,8 +1,10 @@
-// Turns components into a list of flat rules, with the declarations in the order they were written.
+// Turns components into a list of flat rules, with the declarations in the order they were written,
+// and a list of their animations.
 
-import ../nested_css { Component, Item, Problem, Subject }
+import ../nested_css { Component, Frame, Item, Problem, Subject }
+import ./animations
 import ./conditions { Condition }
-import ./flat { Declaration, Entry, FlatRule, FlatSelector }
+import ./flat { Declaration, Entry, FlatAnimation, FlatFrame, FlatRule, FlatSelector }
 import ./names { ComponentName, LocalClass, Names }
 import ./nesting
 import ./portability
@@ -13,7 +15,12 @@ import ./syntax
 
 part flatten_spec
 
-pub data Flattened { rules: List<FlatRule>, names: Names }
+pub data Flattened {
+  rules: List<FlatRule>,
+  names: Names,
+  animations: List<FlatAnimation>,
+  animation_names: Names,
+}
 
 // What surrounds an item. Its selectors still have their local classes, which `&-active` may
 // lengthen, and `emitted` has the same selectors as they go in the sheet.
@@ -41,7 +48,14 @@ pub fn flatten(components: [Component]) -> Flattened fails Problem {
     }
   }
 
-  var flattened = Flattened { rules: [], names: Names.new() }, seen = Set<Str>()
+  var flattened = Flattened {
+    rules: [],
+    names: Names.new(),
+    animations: [],
+    animation_names: Names.new(),
+  }
+
+  var seen = Set<Str>()
   for done, component in components {
     invariant every later in 0..done {
       seen.has(components[later].name)
@@ -118,7 +132,14 @@ fn Flattened.add_item(edit self, item: Item, context: Context, edit body: List<D
   }
 
   match item {
-    :declaration(declaration) => body.push(checked(declaration, context))
+    :declaration(declaration) => {
+      if context.selectors.is_empty() {
+        fail context.problem(:property, declaration.property, "it isn't inside a rule")
+      }
+
+      body.push(checked(declaration, context))
+    }
+    :keyframes(name, frames) => @add_animation(name, frames, context)
     :mixin(inner) => @add_items(inner, context, edit body)
     :rule(written, inner) => {
       @end_body(context, edit body)
@@ -163,6 +184,52 @@ fn Context.heads(self) -> List<Text> {
   if not @feature_tests.is_empty() { heads.push("@supports {conditions.join(@feature_tests)}") }
   for query in @container_queries { heads.push("@container {query}") }
   heads
+}
+
+fn Flattened.add_animation(edit self, written: Str, frames: [Frame], context: Context)
+    fails Problem {
+  name = animations.parse_name(written) catch e { fail context.problem(:animation, written, e.why) }
+  if not context.container_queries.is_empty() {
+    fail context.problem(
+      :animation,
+      written,
+      "a browser wouldn't confine it to its container query",
+    )
+  }
+
+  flat_frames = frames.map(frame => checked_frame(frame, context))
+  @animation_names.add(context.component, name)
+  if context.media.is_empty() { return }
+
+  @animations.push(FlatAnimation {
+    conditions: context.heads(),
+    name: syntax.identifier(names.emitted_name(context.component, name)),
+    frames: flat_frames,
+  })
+}
+
+fn checked_frame(frame: Frame, context: Context) -> FlatFrame fails Problem {
+  offsets = animations.parse_offsets(frame.offsets) catch e {
+    fail context.problem(:offset, frame.offsets, e.why)
+  }
+
+  FlatFrame { offsets, body: frame_body(frame.items, context) }
+}
+
+fn frame_body(items: [Item], context: Context) -> List<Declaration> fails Problem {
+  misplaced = "a frame can only hold declarations"
+  items.flat_map(item => match item {
+    :declaration(written) if written.is_important => {
+      fail context.problem(:property, written.property, "it can't be `!important` in a frame")
+    }
+    :declaration(written) => [checked(written, context)]
+    :mixin(inner) => frame_body(inner, context)
+    :rule(written, _) => fail context.problem(:selector, written, misplaced)
+    :media(written, _) => fail context.problem(:media, written, misplaced)
+    :supports(written, _) => fail context.problem(:feature_test, written, misplaced)
+    :container(written, _) => fail context.problem(:container, written, misplaced)
+    :keyframes(written, _) => fail context.problem(:animation, written, misplaced)
+  })
 }
 
 fn inside_rule(written: Str, outer: Context) -> Context fails Problem {
@@ -256,10 +323,6 @@ fn checked(written: Declaration, context: Context) -> Declaration fails Problem 
         } else {
           written.property.lower_ascii()
         }
-  }
-
-  if context.selectors.is_empty() {
-    fail context.problem(:property, written.property, "it isn't inside a rule")
   }
 
   if not syntax.is_plain_identifier(written.property) {

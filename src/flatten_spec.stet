@@ -9,7 +9,7 @@ fn context_in(item: Item, outer: Context) -> Context? {
     :media(written, _) => inside_media(written, outer) catch _ { return none }
     :supports(written, _) => inside_supports(written, outer) catch _ { return none }
     :container(written, _) => inside_container(written, outer) catch _ { return none }
-    :declaration(_) | :mixin(_) => outer
+    :declaration(_) | :keyframes(_, _) | :mixin(_) => outer
   }
 }
 
@@ -46,7 +46,7 @@ spec fn has_class(items: [Item], count: Int, context: Context, name: Text) -> Bo
 spec fn item_has_class(item: Item, outer: Context, name: Text) -> Bool {
   context = context_in(item, outer) else return false
   match item {
-    :declaration(_) => false
+    :declaration(_) | :keyframes(_, _) => false
     :mixin(inner) | :media(_, inner) | :supports(_, inner) | :container(_, inner) =>
       has_class(inner, inner.size, context, name)
     :rule(_, inner) => {
@@ -95,6 +95,7 @@ spec fn item_entries(item: Item, outer: Context) -> [Entry] {
         []
       }
     }
+    :keyframes(_, _) => []
     :mixin(inner)
       | :media(_, inner)
       | :supports(_, inner)

@@ -1,4 +1,4 @@
-// Gives local classes their emitted names.
+// Gives local classes and animations their emitted names.
 
 import ./selectors { Compound, LocalName, Part, Pseudo, Selector }
 import ./syntax
@@ -7,6 +7,9 @@ pub type ComponentName = Text where is_component_name(it)
 
 // A class as one component's rules spell it.
 pub data LocalClass { component: ComponentName, name: Text }
+
+// An animation is known and spelled just as a class is, but it's listed in a map of its own.
+pub type LocalAnimation = LocalClass
 
 // In an emitted name, the first `__` is where the component's name ends. So that name can't hold
 // one or end with half of one: `a_` and `b` would give the same as `a` and `_b`.
@@ -42,7 +45,7 @@ pub proof fn names_never_collide(a: LocalClass, b: LocalClass) {
   claim if spelling(a) == spelling(b) { a == b }
 }
 
-// The local classes that have been met so far, in that order.
+// The local classes, or the animations, that have been met so far, in that order.
 pub type Names { pub readonly emitted: Map<LocalClass, Text> = Map() }
   claim every class, name in @emitted { name.bytes == spelling(class) }
   claim every _, name in @emitted { syntax.is_one_word(name.bytes) }
@@ -51,6 +54,16 @@ pub type Names { pub readonly emitted: Map<LocalClass, Text> = Map() }
   }
 
 pub fn Names.new() -> Names { Names {} }
+
+// Lists a name, unless it's there already.
+pub fn Names.add(edit self, component: ComponentName, name: LocalName) {
+  claim every local: LocalClass {
+    @emitted.has(local)
+      == ((old @emitted).has(local) or local.component == component and local.name == name)
+  }
+
+  @emitted[LocalClass { component, name }] = emitted_name(component, name)
+}
 
 // Whether a selector has this local class, at any depth.
 pub spec fn has_class(selector: Selector, name: Text) -> Bool {
@@ -118,13 +131,13 @@ fn Names.add_part(edit self, part: Part, component: ComponentName) {
   }
 
   if part is :local_class(name) {
-    @emitted[LocalClass { component, name }] = emitted_name(component, name)
+    @add(component, name)
   } else if part is :pseudo(pseudo) {
     @add_classes(pseudo.selectors, component)
   }
 }
 
-fn emitted_name(component: ComponentName, name: LocalName) -> Text {
+pub fn emitted_name(component: ComponentName, name: LocalName) -> Text {
   claim result.bytes == spelling(LocalClass { component, name })
   claim syntax.is_one_word(result.bytes)
 

@@ -142,6 +142,7 @@ fn Browser.read_source(
         importance = if each.is_important { "!" } else { "" }
         @keep(edit entries, parents, "{each.property}:{each.value}{importance}")
       }
+      :keyframes(_, _) => {}
       :mixin(inner) => @read_source(edit entries, inner, component, parents)
       :media(list, inner) => if @matches(list) {
         @read_source(edit entries, inner, component, parents)
@@ -254,7 +255,7 @@ test "so do the first sixty sheets, in every run" {
 fn add_classes(edit found: Set<Text>, items: [Item], component: Str) {
   for item in items {
     match item {
-      :declaration(_) => {}
+      :declaration(_) | :keyframes(_, _) => {}
       :mixin(inner) | :media(_, inner) | :supports(_, inner) | :container(_, inner) =>
         add_classes(edit found, inner, component)
       :rule(list, inner) => {

@@ -1,0 +1,102 @@
+// Checks how animations are written, listed and refused.
+
+import nested_css {
+  Component, Item, Problem, Sheet, compile, container, frame, keyframes, media, mixin, percent,
+  rule, set, set_important, supports,
+}
+
+fn sheet_of(take items: List<Item>) -> Sheet { compile([Component { name: "c", items }]) }
+
+fn css_of(take items: List<Item>) -> Text { sheet_of(items).css }
+
+const top = set("top", 0)
+
+test "frames keep their order, are never merged, and may use mixins" {
+  shake = keyframes("shake", [
+    frame("to", [top]),
+    frame("from, {percent(12.5)}", [set("LEFT", " 1px "), mixin([mixin([top]), top])]),
+    frame("50%", []),
+    frame("to", [top]),
+  ])
+
+  expect css_of([shake])
+    == `@keyframes c__shake{to{top:0}from,12.5%{left:1px;top:0;top:0}50%{}to{top:0}}`
+}
+
+test "animations follow all the rules, in source order, and split no body" {
+  first = Component { name: "m", items: [rule("a", [top, keyframes("z", []), set("left", 0)])] }
+  second = Component { name: "n", items: [keyframes("a", []), rule("b", [top])] }
+  expect compile([first, second]).css == `a{top:0;left:0}b{top:0}@keyframes m__z{}@keyframes n__a{}`
+}
+
+test "an animation is under its conditions, and shares their blocks with its neighbors" {
+  tested = supports("(gap: 0)", [keyframes("a", []), media("print", [keyframes("b", [])])])
+  expect css_of([media("print", [tested, keyframes("d", []), rule("p", [top])])])
+    == `@media print{p{top:0}@supports (gap:0){@keyframes c__a{}@keyframes c__b{}}@keyframes c__d{}}`
+}
+
+test "an animation whose conditions can't hold is listed, and isn't written" {
+  gone = media("screen", [keyframes("gone", [frame("to", [top])])])
+  sheet =
+    sheet_of([media("print", [rule(".a", [top, supports("(gap: 0)", [set("left", 0)])]), gone])])
+  expect sheet.css == `@media print{.c__a{top:0}@supports (gap:0){.c__a{left:0}}}`
+  expect sheet.animations.values() == ["c__gone"] and sheet.animation_name("c", "gone") == "c__gone"
+}
+
+test "an animation in a mixin belongs to each component that uses it" {
+  items: List<Item> = [mixin([keyframes("a", [])])]
+  sheet = compile([Component { name: "m", items }, Component { name: "3d", items }])
+  expect sheet.css == `@keyframes m__a{}@keyframes \33 d__a{}`
+  expect sheet.animation_name("m", "a") == "m__a" and sheet.animation_name("3d", "a") == "3d__a"
+  expect sheet.animation_name("m", "A") is none and sheet.animation_name("no such", "a") is none
+  expect sheet.names.is_empty()
+}
+
+// Returns the message that the items are refused with, up to its reason.
+fn refusal(take items: List<Item>) -> Text {
+  message = css_of(items) catch e { "{e}" }
+  message.cut_text(" is refused: ").0
+}
+
+test "a bad name or offset is refused, even where it can't apply" {
+  queries = each("all", "not all")
+  for name in ["Linear", "a b"] {
+    expect refusal([media(queries, [keyframes(name, [])])])
+      == "in the component c, the animation `{name}`"
+  }
+
+  for offset in ["101%", "50"] {
+    expect refusal([media(queries, [keyframes("a", [frame(offset, [top])])])])
+      == "in the component c, the offset `{offset}`"
+  }
+}
+
+test "a frame holds only plain declarations, even through a mixin" {
+  (item, named) = each(
+    (set_important("top", 0), "property `top`"),
+    (set("top", "0 !important"), "value `0 !important`"),
+    (set("a:b", 0), "property `a:b`"),
+    (rule("p", []), "selector `p`"),
+    (media("print", []), "media query `print`"),
+    (supports("(a)", []), "feature test `(a)`"),
+    (container("(a)", []), "container query `(a)`"),
+    (keyframes("b", []), "animation `b`"),
+  )
+
+  animation = keyframes("a", [frame("to", [top, each(item, mixin([item]))])])
+  expect refusal([each(animation, rule("p", [animation]))]) == "in the component c, the {named}"
+}
+
+test "an animation is refused anywhere inside a container query" {
+  animation = keyframes("a", [])
+  inner = each(
+    animation,
+    rule("p", [animation]),
+    mixin([animation]),
+    media("not all", [animation]),
+    supports("(a)", [animation]),
+  )
+  expect refusal([container("(min-width: 1px)", [inner])])
+    == "in the component c, the animation `a`"
+  expect css_of([container("(min-width: 1px)", []), animation]) == `@keyframes c__a{}`
+}
