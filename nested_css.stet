@@ -10,6 +10,7 @@
 pub module
 
 import type_parts { Array }
+import ./src/animations
 import ./src/flat
 import ./src/flatten
 import ./src/merge
@@ -159,7 +160,7 @@ pub fn compile(components: [Component]) -> Sheet fails Problem {
   flattened = flatten.flatten(components)
   sheet = flat.FlatSheet {
     rules: merge.merge(flattened.rules).rules,
-    animations: flattened.animations,
+    animations: animations.last_definitions(flattened.animations),
   }
 
   Sheet {

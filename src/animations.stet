@@ -1,5 +1,6 @@
-// Reads an animation's name and offsets.
+// Reads an animation's name and offsets, and chooses among its definitions.
 
+import ./flat { FlatAnimation }
 import ./selectors { LocalName }
 import ./syntax { Invalid }
 
@@ -44,4 +45,18 @@ fn is_offset(text: Str) -> Bool {
   // Unlike `to_float`, CSS needs a digit after the point.
   if number.ends_with(".") or number.contains(".e") { return false }
   number.to_float() is some(percentage) and 0.0 <= percentage <= 100.0
+}
+
+// Drops each definition that a later one with the same name and conditions would override. The
+// later keeps its own place, since it also has to override those in between.
+pub fn last_definitions(written: [FlatAnimation]) -> List<FlatAnimation> {
+  var last_places = Map<(Text, List<Text>), Size>()
+  for at, animation in written { last_places[(animation.name, animation.conditions)] = at }
+
+  var kept = List<FlatAnimation>()
+  for at, animation in written {
+    if last_places.get((animation.name, animation.conditions)) == at { kept.push(animation) }
+  }
+
+  kept
 }

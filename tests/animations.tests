@@ -52,6 +52,29 @@ test "an animation in a mixin belongs to each component that uses it" {
   expect sheet.names.is_empty()
 }
 
+test "of definitions with the same name and conditions, only the last is written" {
+  pulse = mixin([keyframes("pulse", [frame("50%", [set("opacity", 0)])])])
+  still = media("(prefers-reduced-motion)", [keyframes("pulse", [])])
+
+  sheet = sheet_of([pulse, pulse, still])
+  expect sheet.css
+    == `@keyframes c__pulse{50%{opacity:0}}@media (prefers-reduced-motion){@keyframes c__pulse{}}`
+  expect sheet.animations.size == 1
+
+  again = sheet_of([pulse, pulse, still, pulse])
+  expect again.css
+    == `@media (prefers-reduced-motion){@keyframes c__pulse{}}@keyframes c__pulse{50%{opacity:0}}`
+  expect again.animations.size == 1
+}
+
+test "a definition is overridden however its conditions were nested, but only by one that applies" {
+  first = media("print", [supports("(a: b)", [keyframes("a", [frame("to", [top])])])])
+  second = supports("(a:b)", [rule("p", [media("only print", [keyframes("a", [])])])])
+  expect css_of([first, second]) == css_of([second])
+  expect css_of([first, media("screen", [second])]) == css_of([first])
+  expect css_of([keyframes("a", []), keyframes("A", [])]) == `@keyframes c__a{}@keyframes c__A{}`
+}
+
 // Returns the message that the items are refused with, up to its reason.
 fn refusal(take items: List<Item>) -> Text {
   message = css_of(items) catch e { "{e}" }
