@@ -9,6 +9,7 @@ import ./names { ComponentName, LocalClass, Names }
 import ./nesting
 import ./portability
 import ./queries { Device, Query, any_holds }
+import ./references
 import ./selectors { Selector }
 import ./specificity
 import ./syntax
@@ -23,9 +24,11 @@ pub data Flattened {
 }
 
 // What surrounds an item. Its selectors still have their local classes, which `&-active` may
-// lengthen, and `emitted` has the same selectors as they go in the sheet.
+// lengthen, and `emitted` has the same selectors as they go in the sheet. `defined` has all of the
+// component's animations, since a value may name one before its definition.
 type Context {
   component: ComponentName,
+  defined: Frozen<Set<Text>>,
   selectors: List<Selector> = [],
   emitted: List<FlatSelector> = [],
   media: List<Query> = queries.everywhere,
@@ -73,7 +76,7 @@ pub fn flatten(components: [Component]) -> Flattened fails Problem {
 
     // Two components with one name would share their local classes.
     if not seen.add(component.name) { fail bad_name(component, "another component has it too") }
-    flattened.add_block(component.items, Context { component: name })
+    flattened.add_block(component.items, Context.new(name, component.items))
   }
 
   flattened
@@ -81,6 +84,28 @@ pub fn flatten(components: [Component]) -> Flattened fails Problem {
 
 fn bad_name(component: Component, why: Str) -> Problem {
   Problem { component: component.name, subject: :component_name, text: component.name, why }
+}
+
+fn Context.new(component: ComponentName, items: [Item]) -> Context {
+  var defined = Set<Text>()
+  add_defined(edit defined, items)
+  Context { component, defined: Frozen.of(defined) }
+}
+
+fn add_defined(edit defined: Set<Text>, items: [Item]) {
+  for item in items {
+    match item {
+      :declaration(_) => {}
+      :keyframes(name, _) => defined.add(name)
+      :mixin(inner)
+          | :rule(_, inner)
+          | :media(_, inner)
+          | :supports(_, inner)
+          | :container(_, inner) => {
+        add_defined(edit defined, inner)
+      }
+    }
+  }
 }
 
 fn Context.problem(self, subject: Subject, text: Str, why: Str) -> Problem {
@@ -316,7 +341,12 @@ fn inside_container(written: Str, outer: Context) -> Context fails Problem {
 fn checked(written: Declaration, context: Context) -> Declaration fails Problem {
   claim if succeeds {
     result.is_important == written.is_important
-      and result.value == syntax.tidy(written.value)
+      and result.value
+        == if references.takes_animation_names(result.property) {
+          references.renamed(syntax.tidy(written.value), context.defined, context.component)
+        } else {
+          syntax.tidy(written.value)
+        }
       and result.property
         == if written.property.starts_with("--") {
           written.property
@@ -337,5 +367,14 @@ fn checked(written: Declaration, context: Context) -> Declaration fails Problem 
     fail context.problem(:value, written.value, "{written.property} needs one")
   }
 
-  Declaration { ..written, property: written.property.lower_ascii(), value }
+  property = written.property.lower_ascii()
+  if not references.takes_animation_names(property) {
+    return Declaration { ..written, property, value }
+  }
+
+  renamed = references.renamed(value, context.defined, context.component) catch _ {
+    panic("a tidied value can be read again")
+  }
+
+  Declaration { ..written, property, value: renamed }
 }

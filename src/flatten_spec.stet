@@ -22,7 +22,7 @@ fn top_context(component: Component) -> Context? {
       and every device: Device { any_holds(context.media, device) }
   }
 
-  Context { component: try ComponentName.of(component.name) }
+  Context.new(try ComponentName.of(component.name), component.items)
 }
 
 // Whether a rule of the class's component has it in a selector, once `&` is expanded.

@@ -11,7 +11,7 @@ pub fn longhands(property: Str) -> List<Text>? {
 }
 
 // Browsers treat most prefixed properties as other names for the standard ones.
-fn without_vendor(property: Str) -> Str {
+pub fn without_vendor(property: Str) -> Str {
   for prefix in ["-webkit-", "-moz-osx-", "-moz-", "-ms-", "-o-"] {
     if property.strip_prefix(prefix) is some(rest) { return rest }
   }

@@ -162,6 +162,20 @@ pub fn read_string(edit input: Scanner) -> Text {
   fail Invalid { why: "a string isn't closed" }
 }
 
+// Returns the text that a string holds, given what `read_string` returned.
+pub fn unquoted(written: Str) -> Text {
+  var input = scan.new(written[1..written.size - 1]), text = ""
+  while input.next() is some(c) {
+    if c != '\\' {
+      text.push_char(if Int(c) == 0 { '\u{fffd}' } else { c })
+    } else if not eat_line_break(edit input) {
+      text.push_char(read_escape(edit input))
+    }
+  }
+
+  text
+}
+
 // Returns a value without its needless spaces. It fails if the text could reach beyond its own
 // declaration, since the merge wouldn't know what that sets.
 pub fn tidy(text: Str) -> Text {
@@ -191,7 +205,7 @@ fn read_balanced(edit input: Scanner) -> Text {
     start = input.offset()
     if is_at_string(input) {
       _ = read_string(edit input)
-    } else if is_name_char(c) or c is '\\' | '#' | '@' {
+    } else if is_at_word(input) {
       skip_word(edit input)
     } else {
       skip_punctuation(edit input, edit closers)
@@ -229,9 +243,13 @@ fn skip_punctuation(edit input: Scanner, edit closers: List<Char>) {
   }
 }
 
+pub fn is_at_word(input: Scanner) -> Bool {
+  input.peek() is some(c) and (is_name_char(c) or c is '\\' | '#' | '@')
+}
+
 // Skips a name, a number or a hash. An address without quotes goes with its `url`, since CSS reads
 // that by other rules: it may hold `;` or `/*`, and ends at the first `)`.
-fn skip_word(edit input: Scanner) {
+pub fn skip_word(edit input: Scanner) {
   has_sigil = input.eat("#") or input.eat("@")
   is_url = read_name(edit input).equals_no_case_ascii("url") and not has_sigil
 

@@ -81,6 +81,7 @@ test "any text makes a single string" (text: Text) {
   written = string(text)
   var input = scan.new(written)
   expect read_string(edit input) == written and not written.has('<')
+  expect unquoted(written) == text.replace("\u{0}", "\u{fffd}")
 }
 
 test "a string goes on past any line break that's escaped, and no other" {

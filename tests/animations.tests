@@ -75,6 +75,70 @@ test "a definition is overridden however its conditions were nested, but only by
   expect css_of([keyframes("a", []), keyframes("A", [])]) == `@keyframes c__a{}@keyframes c__A{}`
 }
 
+test "a rule plays an animation that's defined inside it" {
+  spin = keyframes("spin", [
+    frame("from", [set("rotate", "0deg")]),
+    frame("to", [set("rotate", "360deg")]),
+  ])
+  root = rule(".root", [set("animation", "spin 1s linear infinite"), spin, set("color", "red")])
+  sheet = compile([Component { name: "spinner", items: [root] }])
+  expect sheet.css
+    == `.spinner__root{animation:spinner__spin 1s linear infinite;color:red}`
+      + `@keyframes spinner__spin{from{rotate:0deg}to{rotate:360deg}}`
+  expect sheet.names.map((class, _) => class.name) == ["root"]
+  expect sheet.animations.map((local, name) => "{local.name} {name}") == ["spin spinner__spin"]
+}
+
+test "each component plays its own animation, or else a plain sheet's" {
+  played = rule(".x", [set("animation-name", "fade")])
+  sheet = compile([
+    Component { name: "a", items: [played, keyframes("fade", [frame("to", [set("opacity", 0)])])] },
+    Component { name: "b", items: [played, keyframes("fade", [frame("to", [set("opacity", 1)])])] },
+    Component { name: "c", items: [played] },
+  ])
+
+  expect sheet.css
+    == `.a__x{animation-name:a__fade}.b__x{animation-name:b__fade}.c__x{animation-name:fade}`
+      + `@keyframes a__fade{to{opacity:0}}@keyframes b__fade{to{opacity:1}}`
+}
+
+test "a class may have an animation's name, and other names and properties stay as written" {
+  sheet = sheet_of([
+    keyframes("in", [frame("from, 50%", [top])]),
+    rule(".in", [
+      set("-webkit-animation", "in 1s, in-out 2s, In 3s"),
+      set("animation-name", "var(--in, in)"),
+      set("--next", "in"),
+    ]),
+  ])
+
+  expect sheet.css
+    == `.c__in{-webkit-animation:c__in 1s,in-out 2s,In 3s;animation-name:var(--in,c__in);--next:in}`
+      + `@keyframes c__in{from,50%{top:0}}`
+  expect sheet.names.values() == ["c__in"] and sheet.animations.values() == ["c__in"]
+}
+
+test "a name is replaced wherever it's defined, even where it can't apply" {
+  inner: List<Item> = [keyframes("a", [])]
+  definition = each(mixin(inner), rule("i", inner), media("not all", inner), supports("(a)", inner))
+  css = css_of([rule("p", [set_important("ANIMATION", "a")]), definition])
+  expect css.starts_with(`p{animation:c__a!important}`)
+}
+
+test "a name is replaced once, and escaped only where it's bare" {
+  played = rule("p", [set("animation-name", "a, 'a'")])
+  expect compile([Component { name: "3d", items: [played, keyframes("a", [])] }]).css
+    == `p{animation-name:\33 d__a,'3d__a'}@keyframes \33 d__a{}`
+  expect css_of([played, keyframes("a", []), keyframes("c__a", [])])
+    == `p{animation-name:c__a,'c__a'}@keyframes c__a{}@keyframes c__c__a{}`
+}
+
+test "a name in a condition isn't replaced" {
+  inner = container("a style(animation-name: a)", [rule("p", [top])])
+  expect css_of([keyframes("a", []), supports("(animation: a)", [inner])])
+    == `@supports (animation:a){@container a style(animation-name:a){p{top:0}}}@keyframes c__a{}`
+}
+
 // Returns the message that the items are refused with, up to its reason.
 fn refusal(take items: List<Item>) -> Text {
   message = css_of(items) catch e { "{e}" }
