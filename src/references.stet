@@ -57,7 +57,7 @@ pub fn renamed(value: Str, defined: Set<Text>, component: ComponentName) -> Text
         outer_places.push(place)
         place = if place.holds_names { place_inside(previous_name) } else { :other_arguments }
       }
-      ')' | ']' => place = outer_places.pop() else panic("a tidied value is balanced")
+      ')' | ']' => place = outer_places.pop() else fail Invalid { why: "`{c}` closes nothing" }
       else => place = place_after(place, c)
     }
 

@@ -1,6 +1,8 @@
 // Compiles sheets far larger than real ones, in the shapes that could take quadratic time.
 
-import nested_css { Component, Item, Sheet, compile, hex, media, px, rule, set }
+import nested_css {
+  Component, Item, Sheet, compile, container, frame, hex, keyframes, media, px, rule, set, supports,
+}
 
 const size = 20_000
 
@@ -81,4 +83,41 @@ fn main() {
   queries = List.filled_by(10, at => "(a{at})").join(",")
   for _ in 0..10 { repeated = media(queries, [repeated]) }
   check_items("one list of queries inside itself", [repeated], 2)
+
+  check_conditions()
+  check_animations()
+}
+
+fn check_conditions() {
+  apart = List.filled_by(size, at => container("a{at} (b)", [
+    supports("(a: b)", [rule("a", [set("top", 0)])]),
+  ]))
+  check_items("a container for each rule", apart, 1 + 2 * size)
+
+  var deep = set("top", 0)
+  for at in 0..1000 {
+    deep = supports("(a: {at})", [container("(a: {at})", [deep])])
+  }
+
+  check_items("deeply nested conditions", [rule("a", [deep])], 1002)
+
+  long = List.filled_by(size, at => "(a: {at})").join(" or ")
+  check_items("one long condition", [supports(long, [rule("a", [set("top", 0)])])], 2)
+
+  negated = "{"not (".repeat(1000)}a: b{")".repeat(1000)}"
+  check_items("one deep condition", [supports(negated, [rule("a", [set("top", 0)])])], 2)
+}
+
+fn check_animations() {
+  fade = frame("to", [set("opacity", 0)])
+  played = List.filled_by(size, at => rule(".a{at}", [
+    set("animation", "a{at} 1s"),
+    keyframes("a{at}", [fade]),
+  ]))
+  check_items("an animation for each rule", played, 3 * size)
+  check_items("one animation, defined often", List.filled(size, keyframes("a", [fade])), 2)
+  check_items("one long animation", [keyframes("a", List.filled(size, fade))], 1 + size)
+
+  fallbacks = "{"var(--a, ".repeat(size)}a{")".repeat(size)}"
+  check_items("deep fallbacks", [rule("a", [set("animation", fallbacks), keyframes("a", [])])], 2)
 }

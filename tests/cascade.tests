@@ -59,7 +59,7 @@ fn random_items(edit rng: Rng, count: Int, depth: Int, is_in_rule: Bool) -> List
 }
 
 // The element's nearest container may be wide, and so may the one that's named `card`.
-data Browser {
+pub data Browser {
   is_screen: Bool,
   can_hover: Bool,
   knows_odd: Bool,
@@ -111,7 +111,7 @@ fn Browser.has(self, term: Str) -> Bool {
 }
 
 // Whether what's in a block applies, going by the text before its brace.
-fn Browser.enters(self, head: Str) -> Bool {
+pub fn Browser.enters(self, head: Str) -> Bool {
   if head.strip_prefix("@media ") is some(list) { return @matches(list) }
   if head.strip_prefix("@container ") is some(query) { return @holds(query) }
   @holds(head.strip_prefix("@supports ") else panic("the model doesn't know {head}"))
@@ -142,7 +142,7 @@ fn Browser.read_source(
         importance = if each.is_important { "!" } else { "" }
         @keep(edit entries, parents, "{each.property}:{each.value}{importance}")
       }
-      :keyframes(_, _) => {}
+      :keyframes(_, _) => {}  // playing.tests has these.
       :mixin(inner) => @read_source(edit entries, inner, component, parents)
       :media(list, inner) => if @matches(list) {
         @read_source(edit entries, inner, component, parents)
@@ -250,6 +250,33 @@ test "so do the first sixty sheets, in every run" {
     is_wide: seed % 4 > 1,
     is_card_wide: seed % 8 > 3,
   })
+}
+
+fn in_each_condition(item: Item) -> List<Item> {
+  queries.map(list => media(list, [item]))
+    + feature_tests.map(condition => supports(condition, [item]))
+    + container_queries.map(query => container(query, [item]))
+}
+
+// Random sheets seldom nest their conditions this deep.
+test "a declaration inside any three conditions applies just where all of them hold" {
+  has = List.filled_by(5, _ => each(false, true))
+  browser = Browser {
+    is_screen: has[0],
+    can_hover: has[1],
+    knows_odd: true,
+    has_gap: has[2],
+    is_wide: has[3],
+    is_card_wide: has[4],
+  }
+
+  nested = in_each_condition(set("top", 0)).flat_map(in_each_condition).flat_map(in_each_condition)
+  items = List.filled_by(nested.size, at => rule("#a{at}", [nested[at]]))
+  var source = List<Entry>()
+  browser.read_source(edit source, items, "c", [""])
+
+  sheet = browser.read_sheet(compile([Component { name: "c", items }]).css)
+  expect sheet.map(entry => entry.selector).sorted() == source.map(entry => entry.selector).sorted()
 }
 
 fn add_classes(edit found: Set<Text>, items: [Item], component: Str) {

@@ -1,7 +1,9 @@
 // Checks that no text which is accepted can reach beyond its place in the sheet. The judge is a
 // model of a browser's tokenizer, which shares no code with the package.
 
-import nested_css { Component, Item, compile, container, media, quoted, rule, set, supports, url }
+import nested_css {
+  Component, Item, compile, container, frame, keyframes, media, quoted, rule, set, supports, url,
+}
 
 fn is_newline(byte: u8?) -> Bool { byte is some('\n' | '\r' | 0x0c) }
 
@@ -102,11 +104,16 @@ type Place =
   | container_query
   | container_name
   | style
+  | played
+  | animation_name
+  | offsets
+  | frame_value
 
 // Returns a sheet with the text in one place, or none if that's refused.
 fn sheet_with(text: Str, place: Place) -> Text? {
   var queries = "screen", feature_test = "(a)", container_query = "(a)"
   var selector = "a", property = "top", value = "0"
+  var animation_name = "a", offsets = "to", frame_value = "0"
   match place {
     :selector => selector = text
     :pseudo_class => selector = "a:{text}"
@@ -122,24 +129,34 @@ fn sheet_with(text: Str, place: Place) -> Text? {
     :container_query => container_query = text
     :container_name => container_query = "{text} (a)"
     :style => container_query = "style({text})"
+    :played => {
+      property = "animation"
+      value = text
+    }
+    :animation_name => animation_name = text
+    :offsets => offsets = text
+    :frame_value => frame_value = text
   }
 
   nested = rule("p", [rule(selector, [set(property, value), set("left", 0)])])
   items: List<Item> = [
     media(queries, [supports(feature_test, [container(container_query, [nested])])]),
     rule("b", [set("right", 0)]),
+    keyframes(animation_name, [frame(offsets, [set("top", frame_value)]), frame("to", [])]),
   ]
 
   compile([Component { name: "c", items }]).css catch _ { return none }
 }
 
+const whole_outline = `{{{{;}}}}{}{{}{}}`
+
 fn spills(text: Str, place: Place) -> Bool {
-  sheet_with(text, place) is some(css) and outline(css) != `{{{{;}}}}{}`
+  sheet_with(text, place) is some(css) and outline(css) != whole_outline
 }
 
 // The last few are harmless only as long as they're read as addresses, or only if they aren't.
 const pieces: List<Text> = [" ", "\n", "\r", "\u{0}"].map(piece => copy piece)
-  + `a 1 & # @ : , ; ! { } ( ) [ ] " ' \ / * \: \31 (a) "};" url( url(/*) \75rl(/*) url(a");")`.words()
+  + `a 1 to & # @ : , ; ! { } ( ) [ ] " ' \ / * \: \31 (a) "};" url( url(/*) \75rl(/*) url(a");")`.words()
     .map(piece => copy piece)
 
 test "no three pieces of syntax spill out of any place" {
@@ -171,6 +188,6 @@ test "each place accepts some piece" {
 
 test "any text that's quoted is accepted, and stays in its place" (text: Text) {
   for value in [quoted(text), url(text)] {
-    expect sheet_with(value, :value) is some(css) and outline(css) == `{{{{;}}}}{}`
+    expect sheet_with(value, :value) is some(css) and outline(css) == whole_outline
   }
 }
