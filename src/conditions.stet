@@ -77,6 +77,7 @@ fn read_term(edit input: Scanner) -> Text {
   if is_operator(function) { fail Invalid { why: "`{function}` needs a space after it" } }
 
   inside = if function.lower_ascii() is "" | "style" | "scroll-state" {
+    // allow(may-not-terminate): each level consumes a parenthesis, and NOTES.md rules out a limit.
     read_inside(edit input)
   } else {
     syntax.read_parenthesized(edit input)

@@ -33,7 +33,7 @@ type Context {
   emitted: List<FlatSelector> = [],
   media: List<Query> = queries.everywhere,
   feature_tests: List<Condition> = [],
-  container_queries: List<Text> = [],
+  container_heads: List<Text> = [],
 }
 
 pub fn flatten(components: [Component]) -> Flattened fails Problem {
@@ -204,17 +204,18 @@ fn Flattened.end_body(edit self, context: Context, edit body: List<Declaration>)
 // Returns the heads of the blocks that go around what's written here, outermost first. Container
 // queries aren't joined, since each may ask a different container.
 fn Context.heads(self) -> List<Text> {
+  claim result == blocks_around(self)
+
   var heads = List<Text>()
   if queries.write(@media) is some(list) { heads.push("@media {list}") }
   if not @feature_tests.is_empty() { heads.push("@supports {conditions.join(@feature_tests)}") }
-  for query in @container_queries { heads.push("@container {query}") }
-  heads
+  heads + @container_heads
 }
 
 fn Flattened.add_animation(edit self, written: Str, frames: [Frame], context: Context)
     fails Problem {
   name = animations.parse_name(written) catch e { fail context.problem(:animation, written, e.why) }
-  if not context.container_queries.is_empty() {
+  if not context.container_heads.is_empty() {
     fail context.problem(
       :animation,
       written,
@@ -325,16 +326,16 @@ fn inside_supports(written: Str, outer: Context) -> Context fails Problem {
 
 fn inside_container(written: Str, outer: Context) -> Context fails Problem {
   claim if succeeds {
-    result == Context { ..outer, container_queries: result.container_queries }
-      and result.container_queries
-        == outer.container_queries + [conditions.parse_container_query(written)]
+    result == Context { ..outer, container_heads: result.container_heads }
+      and result.container_heads
+        == outer.container_heads + [container_head(conditions.parse_container_query(written))]
   }
 
   inner = conditions.parse_container_query(written) catch e {
     fail outer.problem(:container, written, e.why)
   }
 
-  Context { ..outer, container_queries: outer.container_queries + [inner] }
+  Context { ..outer, container_heads: outer.container_heads + ["@container {inner}"] }
 }
 
 // Returns a declaration in the one spelling that bodies are compared by.

@@ -18,7 +18,7 @@ fn top_context(component: Component) -> Context? {
   claim if result is some(context) {
     context.selectors.is_empty()
       and context.feature_tests.is_empty()
-      and context.container_queries.is_empty()
+      and context.container_heads.is_empty()
       and every device: Device { any_holds(context.media, device) }
   }
 
@@ -106,8 +106,21 @@ spec fn item_entries(item: Item, outer: Context) -> [Entry] {
 
 spec fn applied(body: [Declaration], context: Context) -> [Entry] {
   if body.size == 0 or context.media.is_empty() { return [] }
-  flat.body_entries(context.heads(), context.emitted, body)
+  flat.body_entries(blocks_around(context), context.emitted, body)
 }
+
+// The media conditions go outermost, then all the feature tests, and then each container query.
+spec fn blocks_around(context: Context) -> [Text] {
+  (if media_head(context) is some(head) { [head] } else { [] })
+    + (if context.feature_tests.is_empty() { [] } else { [supports_head(context)] })
+    + context.container_heads
+}
+
+fn media_head(context: Context) -> Text? { "@media {try queries.write(context.media)}" }
+
+fn supports_head(context: Context) -> Text { "@supports {conditions.join(context.feature_tests)}" }
+
+fn container_head(query: Str) -> Text { "@container {query}" }
 
 fn tidied(written: Declaration, context: Context) -> Declaration? {
   checked(written, context) catch _ { return none }
