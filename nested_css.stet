@@ -115,7 +115,9 @@ Problem is Shown {
 // Compiles components into one sheet. Where their rules tie, a later component's wins.
 pub fn compile(components: [Component]) -> Sheet fails Problem {
   // The CSS is the source's declarations, in their order but for merges that pass no competitor.
+  // Its animations follow, but for those that are overridden.
   claim if succeeds {
+    written = flatten.written_animations(components)
     any source: List<flat.FlatRule>, merged: merge.Merged, sheet: flat.FlatSheet {
       flat.entries(source) == flatten.written_entries(components)
         and merged.keeps_order(source)
@@ -123,6 +125,7 @@ pub fn compile(components: [Component]) -> Sheet fails Problem {
         and merged.adds_nothing(source)
         and merged.joins_only_portable(source)
         and sheet.rules == merged.rules
+        and sheet.animations == animations.not_overridden(written, written.size)
         and result.css.bytes == flat.sheet_text(sheet, sheet.rules.size + sheet.animations.size)
     }
   }
@@ -155,6 +158,23 @@ pub fn compile(components: [Component]) -> Sheet fails Problem {
   // In a class attribute, each name is one class, so no part of it can be another's.
   claim if succeeds {
     every _, name in result.names { syntax.is_one_word(name.bytes) }
+  }
+
+  // The second map has every animation and nothing else, and no two of them share a name.
+  claim if succeeds {
+    every animation: LocalAnimation {
+      result.animations.has(animation) == flatten.is_defined(animation, components)
+    }
+  }
+
+  claim if succeeds {
+    every animation, name in result.animations { name.bytes == names.spelling(animation) }
+  }
+
+  claim if succeeds {
+    every animation, name in result.animations {
+      every other, other_name in result.animations { animation == other or name != other_name }
+    }
   }
 
   flattened = flatten.flatten(components)

@@ -5,12 +5,12 @@ import ../nested_css { Component, Frame, Item, Problem, Subject }
 import ./animations
 import ./conditions { Condition }
 import ./flat { Declaration, Entry, FlatAnimation, FlatFrame, FlatRule, FlatSelector }
-import ./names { ComponentName, LocalClass, Names }
+import ./names { ComponentName, LocalAnimation, LocalClass, Names }
 import ./nesting
 import ./portability
 import ./queries { Device, Query, any_holds }
 import ./references
-import ./selectors { Selector }
+import ./selectors { LocalName, Selector }
 import ./specificity
 import ./syntax
 
@@ -43,7 +43,14 @@ pub fn flatten(components: [Component]) -> Flattened fails Problem {
     }
   }
 
+  claim if succeeds {
+    every animation: LocalAnimation {
+      result.animation_names.emitted.has(animation) == is_defined(animation, components)
+    }
+  }
+
   claim if succeeds { flat.entries(result.rules) == written_entries(components) }
+  claim if succeeds { result.animations == written_animations(components) }
 
   claim if succeeds {
     every later in 0..components.size {
@@ -69,6 +76,11 @@ pub fn flatten(components: [Component]) -> Flattened fails Problem {
       flattened.names.emitted.has(class) == any at in 0..done { declares(components[at], class) }
     }
 
+    invariant every animation: LocalAnimation {
+      flattened.animation_names.emitted.has(animation)
+        == any at in 0..done { defines(components[at], animation) }
+    }
+
     name = ComponentName.of(component.name) else fail bad_name(
       component,
       "it has to be letters, digits, `-` and `_`, with no `__` and no `_` at the end",
@@ -76,10 +88,33 @@ pub fn flatten(components: [Component]) -> Flattened fails Problem {
 
     // Two components with one name would share their local classes.
     if not seen.add(component.name) { fail bad_name(component, "another component has it too") }
-    flattened.add_block(component.items, Context.new(name, component.items))
+
+    context = Context.new(name, component.items)
+    flattened.add_block(component.items, context)
+    list_animations(edit flattened.animation_names, context)
   }
 
   flattened
+}
+
+fn list_animations(edit listed: Names, context: Context) {
+  claim every animation: LocalAnimation {
+    listed.emitted.has(animation)
+      == ((old listed).emitted.has(animation)
+        or animation.component == context.component and context.defined.has(animation.name))
+  }
+
+  for name in context.defined {
+    invariant every animation: LocalAnimation {
+      listed.emitted.has(animation)
+        == ((old listed).emitted.has(animation)
+          or animation.component == context.component
+            and context.defined.has(animation.name)
+            and not _rest.has(animation.name))
+    }
+
+    listed.add(context.component, LocalName.of(name) else panic("`add_block` checked each name"))
+  }
 }
 
 fn bad_name(component: Component, why: Str) -> Problem {
@@ -93,7 +128,15 @@ fn Context.new(component: ComponentName, items: [Item]) -> Context {
 }
 
 fn add_defined(edit defined: Set<Text>, items: [Item]) {
-  for item in items {
+  claim every name: Text {
+    defined.has(name) == ((old defined).has(name) or has_animation(items, items.size, name))
+  }
+
+  for done, item in items {
+    invariant every name: Text {
+      defined.has(name) == ((old defined).has(name) or has_animation(items, done, name))
+    }
+
     match item {
       :declaration(_) => {}
       :keyframes(name, _) => defined.add(name)
@@ -121,6 +164,10 @@ fn Flattened.add_block(edit self, items: [Item], context: Context) fails Problem
     flat.entries(@rules) == flat.entries(old @rules) + entries_in(items, items.size, context)
   }
 
+  claim if succeeds {
+    @animations == old @animations + animations_in(items, items.size, context)
+  }
+
   var body = List<Declaration>()
   @add_items(items, context, edit body)
   @end_body(context, edit body)
@@ -135,6 +182,10 @@ fn Flattened.add_items(edit self, items: [Item], context: Context, edit body: Li
   claim if succeeds {
     @so_far(body, context)
       == (old self).so_far(old body, context) + entries_in(items, items.size, context)
+  }
+
+  claim if succeeds {
+    @animations == old @animations + animations_in(items, items.size, context)
   }
 
   for item in items { @add_item(item, context, edit body) }
@@ -156,6 +207,10 @@ fn Flattened.add_item(edit self, item: Item, context: Context, edit body: List<D
     @so_far(body, context) == (old self).so_far(old body, context) + item_entries(item, context)
   }
 
+  claim if succeeds {
+    @animations == old @animations + item_animations(item, context)
+  }
+
   match item {
     :declaration(declaration) => {
       if context.selectors.is_empty() {
@@ -164,7 +219,9 @@ fn Flattened.add_item(edit self, item: Item, context: Context, edit body: List<D
 
       body.push(checked(declaration, context))
     }
-    :keyframes(name, frames) => @add_animation(name, frames, context)
+    :keyframes(name, frames) => if checked_animation(name, frames, context) is some(animation) {
+      @animations.push(animation)
+    }
     :mixin(inner) => @add_items(inner, context, edit body)
     :rule(written, inner) => {
       @end_body(context, edit body)
@@ -212,8 +269,21 @@ fn Context.heads(self) -> List<Text> {
   heads + @container_heads
 }
 
-fn Flattened.add_animation(edit self, written: Str, frames: [Frame], context: Context)
+// Returns none if its conditions can't hold.
+fn checked_animation(written: Str, frames: [Frame], context: Context) -> FlatAnimation?
     fails Problem {
+  claim if succeeds {
+    context.container_heads.is_empty() and (result is none) == context.media.is_empty()
+  }
+
+  claim if succeeds and result is some(animation) {
+    animation.conditions == blocks_around(context)
+      and animation.name
+        == syntax.identifier(names.emitted_name(context.component, animations.parse_name(written)))
+      and animation.frames.size == frames.size
+      and every at, frame in frames { animation.frames[at] == checked_frame(frame, context) }
+  }
+
   name = animations.parse_name(written) catch e { fail context.problem(:animation, written, e.why) }
   if not context.container_heads.is_empty() {
     fail context.problem(
@@ -224,14 +294,13 @@ fn Flattened.add_animation(edit self, written: Str, frames: [Frame], context: Co
   }
 
   flat_frames = frames.map(frame => checked_frame(frame, context))
-  @animation_names.add(context.component, name)
-  if context.media.is_empty() { return }
+  if context.media.is_empty() { return none }
 
-  @animations.push(FlatAnimation {
+  FlatAnimation {
     conditions: context.heads(),
     name: syntax.identifier(names.emitted_name(context.component, name)),
     frames: flat_frames,
-  })
+  }
 }
 
 fn checked_frame(frame: Frame, context: Context) -> FlatFrame fails Problem {

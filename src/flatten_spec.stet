@@ -22,6 +22,13 @@ fn top_context(component: Component) -> Context? {
       and every device: Device { any_holds(context.media, device) }
   }
 
+  // The names that are replaced in its values are just those that it defines.
+  claim if result is some(context) {
+    context.component == component.name and every name: Text {
+      context.defined.has(name) == has_animation(component.items, component.items.size, name)
+    }
+  }
+
   Context.new(try ComponentName.of(component.name), component.items)
 }
 
@@ -129,4 +136,64 @@ fn tidied(written: Declaration, context: Context) -> Declaration? {
 // The declarations so far, including those of the body that hasn't ended.
 spec fn Flattened.so_far(self, body: [Declaration], context: Context) -> [Entry] {
   flat.entries(@rules) + applied(body, context)
+}
+
+// Whether the animation's component defines it, under any conditions.
+pub spec fn is_defined(animation: LocalAnimation, components: [Component]) -> Bool {
+  any component in components { defines(component, animation) }
+}
+
+spec fn defines(component: Component, animation: LocalAnimation) -> Bool {
+  animation.component == component.name
+    and has_animation(component.items, component.items.size, animation.name)
+}
+
+// Whether one of the first `count` items defines this name.
+spec fn has_animation(items: [Item], count: Int, name: Text) -> Bool {
+  0 < count <= items.size
+    and (has_animation(items, count - 1, name) or item_has_animation(items[count - 1], name))
+}
+
+spec fn item_has_animation(item: Item, name: Text) -> Bool {
+  match item {
+    :declaration(_) => false
+    :keyframes(own, _) => own == name
+    :mixin(inner)
+      | :media(_, inner)
+      | :supports(_, inner)
+      | :container(_, inner)
+      | :rule(_, inner) => has_animation(inner, inner.size, name)
+  }
+}
+
+// Every definition that can apply, in the order of the source, with the conditions around it.
+pub spec fn written_animations(components: [Component]) -> [FlatAnimation] {
+  last = components.last() else return []
+  context = top_context(last) else return []
+  written_animations(components[..components.size - 1])
+    + animations_in(last.items, last.items.size, context)
+}
+
+spec fn animations_in(items: [Item], count: Int, context: Context) -> [FlatAnimation] {
+  if not (0 < count <= items.size) { return [] }
+  animations_in(items, count - 1, context) + item_animations(items[count - 1], context)
+}
+
+spec fn item_animations(item: Item, outer: Context) -> [FlatAnimation] {
+  context = context_in(item, outer) else return []
+  match item {
+    :declaration(_) => []
+    :keyframes(name, frames) => {
+      if definition(name, frames, context) is some(animation) { [animation] } else { [] }
+    }
+    :mixin(inner)
+      | :media(_, inner)
+      | :supports(_, inner)
+      | :container(_, inner)
+      | :rule(_, inner) => animations_in(inner, inner.size, context)
+  }
+}
+
+fn definition(name: Str, frames: [Frame], context: Context) -> FlatAnimation? {
+  checked_animation(name, frames, context) catch _ { return none }
 }
