@@ -132,11 +132,7 @@ fn add_defined(edit defined: Set<Text>, items: [Item]) {
     defined.has(name) == ((old defined).has(name) or has_animation(items, items.size, name))
   }
 
-  for done, item in items {
-    invariant every name: Text {
-      defined.has(name) == ((old defined).has(name) or has_animation(items, done, name))
-    }
-
+  for item in items {
     match item {
       :declaration(_) => {}
       :keyframes(name, _) => defined.add(name)
