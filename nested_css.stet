@@ -1,4 +1,4 @@
-// Flattens nested CSS rules, media conditions and mixins into a compact sheet.
+// Flattens nested CSS rules, conditions, animations and mixins into a compact sheet.
 //
 //     button = Component { name: "button", items: [
 //       rule(".root", [set("padding", px(8)), rule("&:hover", [set("color", hex(0x3366ff))])]),

@@ -128,3 +128,27 @@ test "`:current()` and `::cue-region()` hold selectors too" {
     == `:current(.c__a,.c__b){color:#f00}`
   expect css_of([rule("::cue-region(.a)", [red])]) == `::cue-region(.c__a){color:#f00}`
 }
+
+test "the spinner in README.md gives the sheet that's shown there" {
+  spinner = Component {
+    name: "spinner",
+    items: [
+      rule(".root", [
+        set("animation", "spin 1s linear infinite"),
+        keyframes("spin", [frame("to", [set("rotate", "360deg")])]),
+        media("(prefers-reduced-motion)", [keyframes("spin", [])]),
+        supports("(display: grid)", [
+          set("display", "grid"),
+          container("card (min-width: {em(30)})", [set("gap", px(8))]),
+        ]),
+      ]),
+    ],
+  }
+
+  expect compile([spinner]).css
+    == `.spinner__root{animation:spinner__spin 1s linear infinite}`
+      + `@supports (display:grid){.spinner__root{display:grid}`
+      + `@container card (min-width:30em){.spinner__root{gap:8px}}}`
+      + `@keyframes spinner__spin{to{rotate:360deg}}`
+      + `@media (prefers-reduced-motion){@keyframes spinner__spin{}}`
+}
