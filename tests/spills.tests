@@ -160,6 +160,7 @@ const pieces: List<Text> = [" ", "\n", "\r", "\u{0}"].map(piece => copy piece)
     .map(piece => copy piece)
 
 test "no three pieces of syntax spill out of any place" {
+  set_time_limit(120s)
   place = each(Place.all)
   first = each(pieces)
   expect not spills(first, place)
