@@ -1,16 +1,18 @@
 # Notes
 
 ## Open questions about the spec
-- **Which spelling should `style(--x: a, b)` ask for?** A browser may compare a custom property's value space for space. The query's value is compacted just as a declaration's is, to `a,b`, so it matches what a component sets. It may then miss `a, b` that's set in a plain sheet or a style attribute.
+- **Should two rules be joined at a third place?** In `.a{top:0}.b{left:1px}.c{top:1px}.a{left:0}`, neither `.a` can reach the other, though both could stand between `.b` and `.c`. They're left apart, as two equal bodies would be. A rule in a new place can cut a shared block in two, and so make the sheet longer.
 
 ## Rules that must always hold
-1. Merging never changes how a page looks, whatever the conditions. A declaration never moves past another that could set the same property at equal specificity, shorthands included.
+1. Merging and joining never change how a page looks, whatever the conditions. A declaration never moves past another that could set the same property at equal specificity, shorthands included.
 2. One component's local class never gets the same emitted name as another's, and each emitted name is a single class in a class attribute.
 3. The name map lists every local class exactly once, under the name that the CSS uses.
 4. A declaration applies just where its parents' selectors say and all of its conditions, of every kind, hold.
 5. A selector, a condition or a value that can't be read is refused. A typo never spills into the rules around it.
 6. A name that a component defines always plays that component's frames, from its last definition that applies. Two components' animations never collide.
 7. The animation map lists every local animation exactly once, even if its conditions can't hold.
+8. Joining leaves every selector with just the declarations that it had, under the same conditions.
+9. Joining never makes a sheet longer than merging alone does.
 
 ## Other rules that a user would notice
 - The order is strict. A declaration doesn't pass a competitor even if the two have the same value, if only one is `!important`, or if their conditions exclude each other. The one exception is the merge itself, where two equal bodies become one.
@@ -22,7 +24,7 @@
 - A property that src/property_table.stet doesn't know could set anything, as `all` could. A logical property could be any of the physical ones in its family. A vendor prefix is ignored.
 - A selector whose specificity browsers may disagree on, such as `:-webkit-any(…)`, ties with every other.
 - A rule isn't merged unless all of its selectors have worked in every major browser since 2022. src/portability.stet lists those.
-- Declarations after a nested rule stay after it. Repeated declarations are kept, since they may be fallbacks.
+- Declarations after a nested rule stay after it, unless their rule is joined with an earlier one. Repeated declarations are kept, since they may be fallbacks.
 - A rule with no declarations, or under conditions that can't hold together (`print` inside `screen`), is left out. Its classes are still in the name map.
 - An `&` that doesn't start its compound, as in `a&`, is written with `:is(…)`.
 - In `:not(&)` and the like, all the parents go in one list. `:host(&)`, `:host-context(&)` and `::slotted(&)` take no list, so they give a selector for each parent.
@@ -38,11 +40,19 @@
 - A float that isn't finite is written as `NaN` or `Infinity`, which a browser doesn't take for a number.
 - A length has six decimal places, and a zero keeps its unit. Scaling one past about 9 trillion panics. Opacity is rounded to 255ths.
 
+### Joining
+- Rules are joined if they have the same emitted selectors, in the same order, under the same conditions of every kind. They may be far apart, come from different components or have selectors that only some browsers know. Lists that only overlap stay apart.
+- First each rule moves up to the one before it with its selectors, if it passes no competitor. Then each that's left moves down to the next one, on the same terms. Otherwise they stay apart, since rule 1 comes first.
+- A rule moves whole, and no other rule is moved to make way for it. The joined declarations keep their order, and repeats are kept.
+- Equal bodies merge first, and then rules are joined. If any were, the whole sheet is merged once more. Rules that this leaves with the same selectors aren't joined again.
+- A block that's left with nothing in it isn't written.
+
 ### Feature tests and container queries
 - Around a rule, the combined media conditions are outermost, then one `@supports` that joins its feature tests with `and`, then one `@container` for each query. Within a kind, the outer comes first, and repeats are kept.
 - Two sets of conditions are the same if they're written the same in the sheet. So the order of nesting matters among feature tests and among container queries, but not between kinds.
 - Neighbors share the outer blocks that they have in common. So do the last rule and the first animation.
 - Their text is compacted, and nothing in it is renamed, not even a class in `selector(…)`. The space in `(--x: )` is kept.
+- The value in `style(--x: a, b)` is compacted just as a declaration's is, to `a,b`, so it matches what a component sets.
 - `and` mixed with `or` without parentheses is refused, at any depth. So are `not(`, `and(` and `or(` with no space, which a browser reads as functions.
 - A container query has an optional name and one condition. A name alone, a list with commas, and a name that CSS reserves, such as `none`, are refused.
 
@@ -50,7 +60,7 @@
 - An animation doesn't split the body that it sits in. A condition does, even one that only holds an animation.
 - Animations are written after all rules, in source order, each under the media conditions and feature tests around it. One whose conditions can't hold is left out. One inside a container query is refused.
 - Of definitions with the same name and conditions, only the last is written, in its own place.
-- Frames keep their order and are never merged. An animation with no frames, and a frame with no declarations, are still written.
+- Frames keep their order. Neither they nor animations are ever merged or joined. An animation with no frames, and a frame with no declarations, are still written.
 - An offset is `from`, `to` or a percentage from 0% to 100%. A frame can't hold `!important`, a rule, a condition or an animation.
 - A name is a CSS identifier with no escapes, and is case-sensitive. One that `animation` could read as a keyword, in any letter case, is refused, and that includes `auto` and `default`.
 - In `animation` and `animation-name`, with or without a vendor prefix, each name that the component defines anywhere is replaced, even where no definition applies. It may be bare, quoted, in the fallback of `var()`, `env()` or `attr()`, or in a branch of `if()`. A quoted name stays quoted.
