@@ -13,6 +13,7 @@ import type_parts { Array }
 import ./src/animations
 import ./src/flat
 import ./src/flatten
+import ./src/join
 import ./src/merge
 import ./src/names
 import ./src/syntax
@@ -179,7 +180,7 @@ pub fn compile(components: [Component]) -> Sheet fails Problem {
 
   flattened = flatten.flatten(components)
   sheet = flat.FlatSheet {
-    rules: merge.merge(flattened.rules).rules,
+    rules: join.join(merge.merge(flattened.rules).rules),
     animations: animations.last_definitions(flattened.animations),
   }
 

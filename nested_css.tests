@@ -19,7 +19,9 @@ test "nested rules are flattened, and empty ones are left out" {
 
 test "a declaration after a nested rule stays after it" {
   css = css_of([rule("a", [red, rule("&", [blue]), set("color", "green")])])
-  expect css == `a{color:#f00}a{color:#00f}a{color:green}`
+  expect css == `a{color:#f00;color:#00f;color:green}`
+  expect css_of([rule("a", [red, rule("&, b", [blue]), set("color", "green")])])
+    == `a{color:#f00}a,a b{color:#00f}a{color:green}`
 }
 
 test "nested media conditions are combined, and neighbors share a block" {

@@ -244,7 +244,7 @@ fn Planner.join(edit self, rules: [FlatRule], footprint: Footprint, index: Size,
   @group_of.push(index)
 }
 
-fn footprint_of(rule: FlatRule) -> Footprint {
+pub fn footprint_of(rule: FlatRule) -> Footprint {
   claim describes(result, rule)
 
   var footprint = Footprint { specificities: [], longhands: [] }

@@ -1,21 +1,5 @@
 import nested_css { Component, Item, compile, media, rule, set, set_important }
-
-// Reads rules written like "a color:red top:0", each with one word for its selectors.
-fn items_of(rules: [Str]) -> List<Item> {
-  rules.map(text => {
-    words = text.words().list()
-    rule(
-      words[0],
-      words[1..].map(word => set(word.cut(':').0, word.cut(':').1 else panic("no value"))),
-    )
-  })
-}
-
-fn css_of(take items: List<Item>) -> Text { compile([Component { name: "c", items }]).css }
-
-fn merged(rules: [Str]) -> Text { css_of(items_of(rules)) }
-
-fn is_left_alone(rules: [Str]) -> Bool { merged(rules) == rules.map(one => merged([one])).join("") }
+import ./sheets { css_of, is_left_alone, items_of, merged }
 
 test "rules with equal bodies are merged, and a selector isn't repeated" {
   expect merged(["a top:0", "b,a TOP:0", "i top:0"]) == `a,b,i{top:0}`

@@ -114,7 +114,9 @@ test "text that only looks like a class is left alone" {
   written = each(`[class=".a"]`, "[class~=a]", `#b\.a`, `p\.a`, ":unknown(.a)")
   sheet = sheet_of([rule(written, [top])])
   expect_names(sheet, [])
-  expect_selectors(sheet, written)
+
+  // The two components' rules merge, unless the selector is unknown, and then they're joined.
+  expect sheet.css == written + if written == ":unknown(.a)" { `{top:0;top:0}` } else { `{top:0}` }
 }
 
 type Wrapper = rule | mixin | screen | print

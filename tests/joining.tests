@@ -1,0 +1,109 @@
+// Checks which rules with the same selectors are written as one, and where.
+
+import nested_css {
+  Component, Item, compile, container, frame, keyframes, media, mixin, rule, set, set_important,
+  supports,
+}
+import ./sheets { css_of, is_left_alone, items_of, merged }
+
+const top = set("top", 0)
+const left = set("left", 0)
+const red = set("color", "red")
+
+test "a body that a mixin's nested rule cuts in two is written as one" {
+  focus_ring = mixin([rule("&:focus", [set("outline", 0)])])
+  expect css_of([rule(".root", [set("display", "flex"), focus_ring, red])])
+    == `.c__root{display:flex;color:red}.c__root:focus{outline:0}`
+}
+
+test "rules that aren't neighbors are joined where the first stands" {
+  first = rule(".a", [set("padding", 0), media("print", [set("padding", "1px")]), red])
+  expect css_of([first] + items_of([".b top:0", ".a cursor:pointer"]))
+    == `.c__a{padding:0;color:red;cursor:pointer}@media print{.c__a{padding:1px}}.c__b{top:0}`
+}
+
+test "joined declarations keep their order, and repeats are kept" {
+  second = rule(".a", [set("height", "100dvh"), set_important("color", "red")])
+  expect css_of([rule(".a", [set("height", "100vh")]), second])
+    == `.c__a{height:100vh;height:100dvh;color:red!important}`
+  expect merged(["a top:0", "a top:0 left:0"]) == `a{top:0;top:0;left:0}`
+}
+
+test "rules are joined inside their conditions, and a block that's left empty isn't written" {
+  conditional: List<Item> = [media("print", [top]), media("screen", [left]), media("print", [red])]
+  expect css_of([rule(".a", conditional + [set("margin", 0)])])
+    == `@media print{.c__a{top:0;color:red}}@media screen{.c__a{left:0}}.c__a{margin:0}`
+}
+
+test "the conditions of every kind have to be the same, however they were nested" {
+  first = rule("a", [media("print", [supports("(a)", [container("(b)", [top])])])])
+  same = container("(b)", [supports("(a)", [rule("a", [media("print", [left])])])])
+  expect css_of([first, same]) == `@media print{@supports (a){@container (b){a{top:0;left:0}}}}`
+
+  other = each(
+    media("screen", [supports("(a)", [container("(b)", [left])])]),
+    media("print", [supports("(c)", [container("(b)", [left])])]),
+    media("print", [supports("(a)", [container("card (b)", [left])])]),
+    media("print", [supports("(a)", [left])]),
+    left,
+  )
+
+  expect css_of([first, rule("a", [other])]).contains(`a{top:0}`)
+}
+
+test "rules are joined across components, by the selectors that are emitted" {
+  a = Component { name: "a", items: items_of([":global(body) margin:0", ".x top:0"]) }
+  b = Component { name: "b", items: items_of([":global(body) color:red", ".x left:0"]) }
+  sheet = compile([a, b])
+  expect sheet.css == `body{margin:0;color:red}.a__x{top:0}.b__x{left:0}`
+  expect sheet.names.values() == ["a__x", "b__x"]
+  expect merged([".a top:0", ":global(.c__a) left:0"]) == `.c__a{top:0;left:0}`
+}
+
+test "equal bodies merge first, and lists that only overlap or are in another order stay apart" {
+  css = merged([
+    ".a overflow:hidden",
+    ".b overflow:hidden",
+    ".a top:0",
+    ".a,.b color:red",
+    ".b,.a left:0",
+  ])
+
+  expect css == `.c__a,.c__b{overflow:hidden;color:red}.c__a{top:0}.c__b,.c__a{left:0}`
+}
+
+test "a selector that only some browsers know is joined with itself, and frames never are" {
+  thumbs = items_of([
+    ".a::-moz-range-thumb top:0",
+    ".a::-webkit-slider-thumb left:0",
+    ".a::-moz-range-thumb color:red",
+  ])
+
+  expect css_of(thumbs + [keyframes("k", [frame("to", [top]), frame("to", [left])])])
+    == `.c__a::-moz-range-thumb{top:0;color:red}.c__a::-webkit-slider-thumb{left:0}`
+      + `@keyframes c__k{to{top:0}to{left:0}}`
+}
+
+test "a join passes no declaration that could set the same property at equal specificity" {
+  rival = each("b", "#b,b", ":-webkit-any(#b)")
+  between = each("margin-top", "margin", "margin-inline", "all", "some-new-shorthand")
+  expect is_left_alone(["a margin-top:0", "{rival} {between}:unset", "a margin-top:1px"])
+  expect merged(["a top:0", "#b top:1px", "a top:2px"]) == `a{top:0;top:2px}#b{top:1px}`
+}
+
+test "nor does it pass the selector's own declaration under a condition" {
+  css = css_of([rule("a", [top, media("print", [set("top", "1px")]), set("top", "2px")])])
+  expect css == `a{top:0}@media print{a{top:1px}}a{top:2px}`
+}
+
+test "a rule that has to stay apart can still be joined by later ones" {
+  expect merged(["a top:0", "b top:1px", "a top:2px", "i color:red", "a left:0"])
+    == `a{top:0}b{top:1px}a{top:2px;left:0}i{color:red}`
+}
+
+test "a declaration that has moved up counts where it lands" {
+  expect merged(["a top:0", "b color:red", "a left:0", "b left:1px"])
+    == `a{top:0;left:0}b{color:red;left:1px}`
+  expect merged(["b top:0", "a top:1px", "a left:0", "b left:1px"])
+    == `b{top:0}a{top:1px;left:0}b{left:1px}`
+}
