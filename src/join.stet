@@ -7,7 +7,13 @@ import ./merge { footprint_of }
 // `destinations` says which of the joined rules each of the original ones is part of.
 pub data Joined { rules: List<FlatRule>, destinations: List<Size> }
 
-pub fn join(rules: [FlatRule]) -> List<FlatRule> { gather(rules, places_above(rules)).rules }
+// Rules move up where they can, and those that are left move down. With a pass for each direction,
+// a declaration is looked at just twice. In a single pass, a growing rule could move down once for
+// each component, which would take quadratic time.
+pub fn join(rules: [FlatRule]) -> List<FlatRule> {
+  raised = gather(rules, places_above(rules)).rules
+  gather(raised, places_below(raised)).rules
+}
 
 // Returns each rule's place, which is the position of the rule that it will be written with. A rule
 // moves up to the latest place with its selectors and conditions if nothing between could clash.
@@ -23,6 +29,13 @@ fn places_above(rules: [FlatRule]) -> List<Size> {
   }
 
   places
+}
+
+// Moving down is moving up in a sheet that's read backward.
+fn places_below(rules: [FlatRule]) -> List<Size> {
+  last = rules.size - 1
+  mirrored = places_above(rules.reversed())
+  List.filled_by(rules.size, at => last - mirrored[last - at])
 }
 
 // Makes one rule at each place, with the bodies of the rules that go there.

@@ -107,3 +107,25 @@ test "a declaration that has moved up counts where it lands" {
   expect merged(["b top:0", "a top:1px", "a left:0", "b left:1px"])
     == `b{top:0}a{top:1px;left:0}b{left:1px}`
 }
+
+test "if the later rule can't move up, the earlier one may move down" {
+  expect merged(["a color:red", "b top:1px", "a top:0"]) == `b{top:1px}a{color:red;top:0}`
+  expect css_of([rule("a", [red, media("print", [set("top", "1px")]), top])])
+    == `@media print{a{top:1px}}a{color:red;top:0}`
+  expect merged(["a color:red", "b top:1px", "a top:0", "i left:1px", "a left:0"])
+    == `b{top:1px}i{left:1px}a{color:red;top:0;left:0}`
+}
+
+test "every declaration of a joined rule counts when it moves down" {
+  expect merged(["a color:red", "a left:0", "b left:1px top:1px", "a top:0"])
+    == `a{color:red;left:0}b{left:1px;top:1px}a{top:0}`
+}
+
+test "a declaration that has moved down counts where it lands" {
+  css = merged(["b top:0", "a top:1px", "i left:0", "b left:1px", "p color:red", "a color:blue"])
+  expect css == `i{left:0}b{top:0;left:1px}p{color:red}a{top:1px;color:blue}`
+}
+
+test "two rules that can't reach each other aren't joined between them" {
+  expect is_left_alone(["a top:0", "b left:1px", "i top:1px", "a left:0"])
+}
