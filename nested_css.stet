@@ -180,7 +180,7 @@ pub fn compile(components: [Component]) -> Sheet fails Problem {
 
   flattened = flatten.flatten(components)
   sheet = flat.FlatSheet {
-    rules: join.join(merge.merge(flattened.rules).rules),
+    rules: compacted(flattened.rules),
     animations: animations.last_definitions(flattened.animations),
   }
 
@@ -189,4 +189,12 @@ pub fn compile(components: [Component]) -> Sheet fails Problem {
     names: flattened.names.emitted,
     animations: flattened.animation_names.emitted,
   }
+}
+
+// Merging goes first, since joining could make two equal bodies differ and so lengthen the sheet.
+// It can also make two bodies equal, which is why there's a second merge.
+fn compacted(rules: [flat.FlatRule]) -> List<flat.FlatRule> {
+  merged = merge.merge(rules).rules
+  joined = join.join(merged)
+  if joined.size == merged.size { joined } else { merge.merge(joined).rules }
 }

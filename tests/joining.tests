@@ -129,3 +129,27 @@ test "a declaration that has moved down counts where it lands" {
 test "two rules that can't reach each other aren't joined between them" {
   expect is_left_alone(["a top:0", "b left:1px", "i top:1px", "a left:0"])
 }
+
+test "bodies that joining makes equal are merged, and one round of that is all" {
+  expect merged([".a top:0", ".a color:red", ".b top:0 color:red"])
+    == `.c__a,.c__b{top:0;color:red}`
+  expect merged(["a top:0", "a left:0", "b top:0 left:0", "a,b color:red"])
+    == `a,b{top:0;left:0}a,b{color:red}`
+}
+
+test "they're merged only on the usual terms" {
+  expect merged(["a top:0", "a left:0", "i left:1px", "b top:0 left:0"])
+    == `a{top:0;left:0}i{left:1px}b{top:0;left:0}`
+  expect merged([":-odd top:0", ":-odd left:0", "b top:0 left:0"])
+    == `:-odd{top:0;left:0}b{top:0;left:0}`
+
+  long = "a".repeat(8191)
+  expect merged(["{long} top:0", "{long} left:0", "b top:0 left:0"])
+    == long + `{top:0;left:0}b{top:0;left:0}`
+}
+
+// Once `b` has moved down, a second merge would move `a` down to `#d`.
+test "a sheet with nothing to join is merged only once" {
+  css = merged(["a top:0", "b top:2px", "#c top:1px", "#d top:0", "[e] top:3px", "[f] top:2px"])
+  expect css == `a{top:0}#c{top:1px}#d{top:0}[e]{top:3px}b,[f]{top:2px}`
+}
