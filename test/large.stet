@@ -86,6 +86,7 @@ fn main() {
 
   check_conditions()
   check_animations()
+  check_joins()
 }
 
 fn check_conditions() {
@@ -120,4 +121,33 @@ fn check_animations() {
 
   fallbacks = "{"var(--a, ".repeat(size)}a{")".repeat(size)}"
   check_items("deep fallbacks", [rule("a", [set("animation", fallbacks), keyframes("a", [])])], 2)
+}
+
+fn library(items_of: fn(Int) -> List<Item>) -> List<Component> {
+  List.filled_by(size, at => Component { name: "widget{at}", items: items_of(at) })
+}
+
+fn check_joins() {
+  // Each widget keeps one rule, and shares two.
+  cut = library(at => [
+    rule(".root", [
+      set("z-index", at),
+      rule("&:hover, &:focus", [set("opacity", 0.5)]),
+      set("order", at),
+      rule("& > .label", [set("font", "1em serif")]),
+      set("flex-grow", at),
+    ]),
+  ])
+
+  blocks = size + shared_rules(".%__root:hover,.%__root:focus") + shared_rules(".%__root>.%__label")
+  check("a library of cut bodies", cut, blocks)
+
+  rising = library(at => [rule(":root", [set("--x{at}", 0)]), rule(".a", [set("--x{at}", 1)])])
+  check("every rule for :root moves up", rising, size + 1)
+
+  sinking = library(at => [rule(".a", [set("--x{at}", 1)]), rule(":root", [set("--x{at}", 0)])])
+  check("every rule for :root moves down", sinking, size + 1)
+
+  blocked = library(at => [rule(":root", [set("all", at)]), rule(".a", [set("all", -1 - at)])])
+  check("every join is blocked", blocked, 2 * size)
 }
