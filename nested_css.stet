@@ -195,6 +195,7 @@ pub fn compile(components: [Component]) -> Sheet fails Problem {
 // It can also make two bodies equal, which is why there's a second merge.
 fn compacted(rules: [flat.FlatRule]) -> List<flat.FlatRule> {
   merged = merge.merge(rules).rules
+  count = merged.size
   joined = join.join(merged)
-  if joined.size == merged.size { joined } else { merge.merge(joined).rules }
+  if joined.size == count { joined } else { merge.merge(joined).rules }
 }

@@ -10,9 +10,26 @@ pub data Joined { rules: List<FlatRule>, destinations: List<Size> }
 // Rules move up where they can, and those that are left move down. With a pass for each direction,
 // a declaration is looked at just twice. In a single pass, a growing rule could move down once for
 // each component, which would take quadratic time.
-pub fn join(rules: [FlatRule]) -> List<FlatRule> {
-  raised = gather(rules, places_above(rules)).rules
-  gather(raised, places_below(raised)).rules
+pub fn join(take rules: List<FlatRule>) -> List<FlatRule> {
+  join_toward(join_toward(rules, :top), :bottom)
+}
+
+type End = top | bottom
+
+fn join_toward(take rules: List<FlatRule>, end: End) -> List<FlatRule> {
+  // Finding this out is much quicker than a pass.
+  if not has_repeats(rules) { return rules }
+
+  places = match end {
+    :top => places_above(rules)
+    :bottom => places_below(rules)
+  }
+
+  gather(rules, places).rules
+}
+
+fn has_repeats(rules: [FlatRule]) -> Bool {
+  Set.of(rules.map(rule => (rule.conditions[..], rule.selectors[..]))).size < rules.size
 }
 
 // Returns each rule's place, which is the position of the rule that it will be written with. A rule
