@@ -5,7 +5,9 @@ import nested_css {
   Component, Item, compile, container, media, mixin, rule, set, set_important, supports,
 }
 import random { Rng }
+import ../src/flat { FlatSheet }
 import ../src/flatten
+import ../src/join
 import ../src/merge
 
 // The vocabulary is small, so that bodies are often equal and selectors often tie.
@@ -312,4 +314,50 @@ test "the random sheets average at least one merge each" {
   })
 
   expect merges.sum() >= 50
+}
+
+test "they average at least one join each, too" {
+  joins = List.filled_by(50, seed => {
+    rules = merge.merge(flatten.flatten(random_components(u64(seed))).rules).rules
+    rules.size - join.join(rules).size
+  })
+
+  expect joins.sum() >= 50
+}
+
+// Lists each declaration of a sheet with each of its selectors, after the heads of its blocks.
+fn declarations_in(css: Str) -> Set<Text> {
+  var found = Set<Text>(), open = List<Str>()
+  for piece in css.split('}') {
+    parts = piece.split('{').list()
+    [.., selectors, body] = parts else {
+      _ = open.pop()
+      continue
+    }
+
+    open.extend(parts[..parts.size - 2])
+    for selector in selectors.split(',') {
+      for declaration in body.split(';') { found.add("{open} {selector} {declaration}") }
+    }
+  }
+
+  found
+}
+
+fn expect_no_worse_than_unjoined(seed: u64) {
+  components = random_components(seed)
+  rules = merge.merge(flatten.flatten(components).rules).rules
+  unjoined = flat.write(FlatSheet { rules, animations: [] })
+
+  css = compile(components).css
+  expect css.size <= unjoined.size
+  expect declarations_in(css) == declarations_in(unjoined)
+}
+
+test "joining makes no sheet longer, and changes no selector's declarations" (seed: u64) {
+  expect_no_worse_than_unjoined(seed)
+}
+
+test "nor does it in the first hundred sheets, in every run" {
+  expect_no_worse_than_unjoined(u64(each(0..100)))
 }
