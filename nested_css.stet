@@ -115,17 +115,14 @@ Problem is Shown {
 
 // Compiles components into one sheet. Where their rules tie, a later component's wins.
 pub fn compile(components: [Component]) -> Sheet fails Problem {
-  // The CSS is the source's declarations, in their order but for merges that pass no competitor.
-  // Its animations follow, but for those that are overridden.
+  // The CSS is the source's declarations, in their order but for merges and joins that pass no
+  // competitor. Its animations follow, but for those that are overridden.
   claim if succeeds {
     written = flatten.written_animations(components)
-    any source: List<flat.FlatRule>, merged: merge.Merged, sheet: flat.FlatSheet {
+    any source: List<flat.FlatRule>, sheet: flat.FlatSheet {
       flat.entries(source) == flatten.written_entries(components)
-        and merged.keeps_order(source)
-        and merged.keeps_bodies(source)
-        and merged.adds_nothing(source)
-        and merged.joins_only_portable(source)
-        and sheet.rules == merged.rules
+        and is_compacted(sheet.rules, source)
+        and flat.give_the_same(sheet.rules, source)
         and sheet.animations == animations.not_overridden(written, written.size)
         and result.css.bytes == flat.sheet_text(sheet, sheet.rules.size + sheet.animations.size)
     }
@@ -194,8 +191,22 @@ pub fn compile(components: [Component]) -> Sheet fails Problem {
 // Merging goes first, since joining could make two equal bodies differ and so lengthen the sheet.
 // It can also make two bodies equal, which is why there's a second merge.
 fn compacted(rules: [flat.FlatRule]) -> List<flat.FlatRule> {
+  claim is_compacted(result, rules)
+  claim flat.give_the_same(result, rules)
+
   merged = merge.merge(rules).rules
   count = merged.size
   joined = join.join(merged)
   if joined.size == count { joined } else { merge.merge(joined).rules }
+}
+
+// Whether one list comes from the other by a merge, two passes of joining and perhaps another
+// merge.
+spec fn is_compacted(rules: [flat.FlatRule], source: [flat.FlatRule]) -> Bool {
+  any merged: List<flat.FlatRule>, raised: List<flat.FlatRule>, joined: List<flat.FlatRule> {
+    merge.is_merge_of(merged, source)
+      and join.is_join_of(raised, merged)
+      and join.is_join_of(joined, raised)
+      and (rules == joined or merge.is_merge_of(rules, joined))
+  }
 }

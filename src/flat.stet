@@ -41,6 +41,24 @@ pub spec fn body_entries(
   body.map(declaration => Entry { conditions, selectors, declaration })
 }
 
+// Whether each selector has the same declarations in both lists, under the same conditions.
+pub spec fn give_the_same(a: [FlatRule], b: [FlatRule]) -> Bool {
+  every conditions: List<Text>, selector: FlatSelector, declaration: Declaration {
+    gives(a, conditions, selector, declaration) == gives(b, conditions, selector, declaration)
+  }
+}
+
+spec fn gives(
+  rules: [FlatRule],
+  conditions: [Text],
+  selector: FlatSelector,
+  declaration: Declaration,
+) -> Bool {
+  any rule in rules {
+    rule.conditions == conditions and rule.selectors.has(selector) and rule.body.has(declaration)
+  }
+}
+
 // The text of the first `count` rules and animations, in order. Neighbors share the outer blocks
 // that they have in common.
 pub spec fn sheet_text(sheet: FlatSheet, count: Int) -> [u8] {

@@ -1,31 +1,94 @@
 // Joins rules that have the same selectors and conditions, where the cascade can't notice.
 
-import ./flat { FlatRule, FlatSelector }
-import ./footprints { LastPlaces }
-import ./merge { footprint_of }
+import ./flat { Declaration, FlatRule, FlatSelector }
+import ./footprints { Footprint, LastPlaces }
+import ./merge { could_compete, footprint_of }
+
+part join_proofs
 
 // `destinations` says which of the joined rules each of the original ones is part of.
 pub data Joined { rules: List<FlatRule>, destinations: List<Size> }
+
+// No rule passes another that could set the same property at equal specificity.
+pub spec fn Joined.keeps_order(self, rules: [FlatRule]) -> Bool {
+  @destinations.size == rules.size and every later in 0..rules.size {
+    every earlier in 0..later {
+      if could_compete(rules[earlier], rules[later]) {
+        @destinations[earlier] <= @destinations[later]
+      }
+    }
+  }
+}
+
+// Every rule keeps its list of selectors and its conditions.
+pub spec fn Joined.keeps_selectors(self, rules: [FlatRule]) -> Bool {
+  @destinations.size == rules.size and every at, destination in @destinations {
+    destination < @rules.size and has_same_target(@rules[destination], rules[at])
+  }
+}
+
+// A joined rule has just the declarations of its parts, in their order and with any repeats.
+pub spec fn Joined.keeps_declarations(self, rules: [FlatRule]) -> Bool {
+  @destinations.size == rules.size and every destination, joined in @rules {
+    joined.body == sent_to(destination, rules, @destinations, rules.size)
+  }
+}
+
+spec fn has_same_target(a: FlatRule, b: FlatRule) -> Bool {
+  a.selectors == b.selectors and a.conditions == b.conditions
+}
+
+// The declarations of those of the first `count` rules that go to this destination.
+spec fn sent_to(
+  destination: Int,
+  rules: [FlatRule],
+  destinations: [Size],
+  count: Int,
+) -> [Declaration] {
+  if not (0 < count <= rules.size and count <= destinations.size) { return [] }
+  sent_to(destination, rules, destinations, count - 1)
+    + if destinations[count - 1] == destination { rules[count - 1].body } else { [] }
+}
+
+pub spec fn is_join_of(after: [FlatRule], before: [FlatRule]) -> Bool {
+  any joined: Joined {
+    joined.rules == after
+      and joined.keeps_order(before)
+      and joined.keeps_selectors(before)
+      and joined.keeps_declarations(before)
+  }
+}
 
 // Rules move up where they can, and those that are left move down. With a pass for each direction,
 // a declaration is looked at just twice. In a single pass, a growing rule could move down once for
 // each component, which would take quadratic time.
 pub fn join(take rules: List<FlatRule>) -> List<FlatRule> {
+  claim any raised: List<FlatRule> { is_join_of(raised, old rules) and is_join_of(result, raised) }
+  claim flat.give_the_same(result, old rules)
+
   join_toward(join_toward(rules, :top), :bottom)
 }
 
 type End = top | bottom
 
 fn join_toward(take rules: List<FlatRule>, end: End) -> List<FlatRule> {
+  claim is_join_of(result, old rules)
+  claim flat.give_the_same(result, old rules)
+
   // Finding this out is much quicker than a pass.
-  if not has_repeats(rules) { return rules }
+  if not has_repeats(rules) {
+    proof leaving_alone_is_a_join(rules)
+    return rules
+  }
 
   places = match end {
     :top => places_above(rules)
     :bottom => places_below(rules)
   }
 
-  gather(rules, places).rules
+  joined = gather(rules, places)
+  proof joining_keeps_declarations(joined, rules)
+  joined.rules
 }
 
 fn has_repeats(rules: [FlatRule]) -> Bool {
@@ -35,9 +98,23 @@ fn has_repeats(rules: [FlatRule]) -> Bool {
 // Returns each rule's place, which is the position of the rule that it will be written with. A rule
 // moves up to the latest place with its selectors and conditions if nothing between could clash.
 fn places_above(rules: [FlatRule]) -> List<Size> {
+  claim is_safe(rules, result)
+
   var places = List<Size>(), last_places = LastPlaces.new()
   var latest_places = Map<(List<Text>, List<FlatSelector>), Size>()
   for at, rule in rules {
+    invariant places.size == at and is_safe_so_far(rules, places)
+    invariant every each, place in places {
+      place <= each and is_recorded(rules[each], place, last_places)
+    }
+
+    invariant every key, place in latest_places {
+      place < at
+        and places[place] == place
+        and rules[place].conditions == key.0
+        and rules[place].selectors == key.1
+    }
+
     footprint = footprint_of(rule)
     edit place = latest_places.get_or_insert((rule.conditions, rule.selectors), at)
     if place < at and last_places.last_clash(footprint) > place { place = at }
@@ -50,6 +127,8 @@ fn places_above(rules: [FlatRule]) -> List<Size> {
 
 // Moving down is moving up in a sheet that's read backward.
 fn places_below(rules: [FlatRule]) -> List<Size> {
+  claim is_safe(rules, result)
+
   last = rules.size - 1
   mirrored = places_above(rules.reversed())
   List.filled_by(rules.size, at => last - mirrored[last - at])
@@ -57,15 +136,44 @@ fn places_below(rules: [FlatRule]) -> List<Size> {
 
 // Makes one rule at each place, with the bodies of the rules that go there.
 fn gather(rules: [FlatRule], places: [Size]) -> Joined {
+  proved require is_safe(rules, places)
+
+  claim result.keeps_order(rules)
+  claim result.keeps_selectors(rules)
+  claim result.keeps_declarations(rules)
+
   var joined = empty_rules(rules, places)
-  for at, rule in rules { joined.rules[joined.destinations[at]].body.extend(rule.body) }
+  for at, rule in rules {
+    invariant joined.keeps_selectors(rules)
+    invariant every destination, each in joined.rules {
+      each.body == sent_to(destination, rules, joined.destinations, at)
+    }
+
+    joined.rules[joined.destinations[at]].body.extend(rule.body)
+  }
+
   joined
 }
 
 // Returns the joined rules, with no declarations yet.
 fn empty_rules(rules: [FlatRule], places: [Size]) -> Joined {
+  proved require is_safe(rules, places)
+
+  claim result.keeps_order(rules)
+  claim result.keeps_selectors(rules)
+  claim every rule in result.rules { rule.body.is_empty() }
+
   var kept = List<FlatRule>(), positions = List<Size>()
   for at, rule in rules {
+    invariant positions.size == at and every each in kept { each.body.is_empty() }
+    invariant every a in 0..at {
+      if places[a] == a {
+        positions[a] < kept.size
+          and has_same_target(kept[positions[a]], rules[a])
+          and every b in a + 1..at { positions[a] < positions[b] }
+      }
+    }
+
     positions.push(kept.size)
     if places[at] == at {
       kept.push(FlatRule { conditions: rule.conditions, selectors: rule.selectors, body: [] })

@@ -77,11 +77,22 @@ pub spec fn Merged.joins_only_portable(self, rules: [FlatRule]) -> Bool {
   }
 }
 
+pub spec fn is_merge_of(after: [FlatRule], before: [FlatRule]) -> Bool {
+  any merged: Merged {
+    merged.rules == after
+      and merged.keeps_order(before)
+      and merged.keeps_bodies(before)
+      and merged.adds_nothing(before)
+      and merged.joins_only_portable(before)
+  }
+}
+
 pub fn merge(rules: [FlatRule]) -> Merged {
   claim result.keeps_order(rules)
   claim result.keeps_bodies(rules)
   claim result.adds_nothing(rules)
   claim result.joins_only_portable(rules)
+  claim flat.give_the_same(result.rules, rules)
 
   places = plan(rules)
   var merged = empty_rules(rules, places)

@@ -49,7 +49,7 @@ spec fn are_gathered(
   }
 }
 
-spec fn describes(footprint: Footprint, rule: FlatRule) -> Bool {
+pub spec fn describes(footprint: Footprint, rule: FlatRule) -> Bool {
   (every selector in rule.selectors { footprint.specificities.has(selector.specificity) })
     and lists_longhands(footprint.longhands, rule.body)
 }
@@ -62,7 +62,7 @@ spec fn lists_longhands(listed: [Text?], body: [Declaration]) -> Bool {
   }
 }
 
-proof fn competing_rules_clash(a: FlatRule, b: FlatRule, of_a: Footprint, of_b: Footprint) {
+pub proof fn competing_rules_clash(a: FlatRule, b: FlatRule, of_a: Footprint, of_b: Footprint) {
   about could_compete(a, b), describes(of_a, a), describes(of_b, b)
 
   claim if describes(of_a, a) and describes(of_b, b) and could_compete(a, b) {
