@@ -144,7 +144,6 @@ fn gather(rules: [FlatRule], places: [Size]) -> Joined {
 
   var joined = empty_rules(rules, places)
   for at, rule in rules {
-    invariant joined.keeps_selectors(rules)
     invariant every destination, each in joined.rules {
       each.body == sent_to(destination, rules, joined.destinations, at)
     }

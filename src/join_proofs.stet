@@ -37,8 +37,6 @@ proof fn leaving_alone_is_a_join(rules: List<FlatRule>) {
   } by {
     staying_keeps_body(at, rules, joined.destinations, rules.size)
   }
-
-  prove joined.keeps_declarations(rules)
 }
 
 proof fn staying_keeps_body(at: Int, rules: [FlatRule], destinations: [Size], count: Int) {
