@@ -153,3 +153,12 @@ test "a sheet with nothing to join is merged only once" {
   css = merged(["a top:0", "b top:2px", "#c top:1px", "#d top:0", "[e] top:3px", "[f] top:2px"])
   expect css == `a{top:0}#c{top:1px}#d{top:0}[e]{top:3px}b,[f]{top:2px}`
 }
+
+test "a selector that `&` builds is joined with the same one written out" {
+  parent =
+    each("p", "p > #i", "p, [a='b']", "P:HOVER", "p:-odd", ":-webkit-any(p)", ":is(p, :-odd)")
+  nested = each("&", "&:focus", "& + &", "#b &", "[c]&", ":not(&)", "&::before", "> i")
+  first = rule(parent, [rule(nested, [top])])
+  selectors = css_of([first]).trim_suffix(`{top:0}`)
+  expect css_of([first, rule(selectors, [left])]) == selectors + `{top:0;left:0}`
+}
