@@ -154,3 +154,10 @@ test "the spinner in README.md gives the sheet that's shown there" {
       + `@keyframes spinner__spin{to{rotate:360deg}}`
       + `@media (prefers-reduced-motion){@keyframes spinner__spin{}}`
 }
+
+test "so does the card" {
+  focus_ring = rule("&:focus", [set("outline", 0)])
+  root = rule(".root", [set("display", "flex"), focus_ring, set("color", "red")])
+  expect compile([Component { name: "card", items: [root] }]).css
+    == `.card__root{display:flex;color:red}.card__root:focus{outline:0}`
+}
