@@ -31,3 +31,33 @@ README.md or NOTES.md names each of these. All but the last compile with no warn
 - 300,000 pieces of random text as selectors, conditions and values. None caused a panic.
 - Nine large shapes, most of them libraries of 20,000 components, and each again at twice the size. Time grew in step with size, and the slowest took 1.3 s and 2.7 s.
 - By hand: one selector or condition written in two ways, empty custom properties, escapes and suffixes, `&` in each place, animation names in fallbacks, `quoted`, `url`, and the edges of lengths and colors. The table of shorthands was read through.
+
+## 2027-01-07, a second look, at a2cc9a6
+The code is the same as above, so both of those bugs are still open. Again there was no browser: the sheets were seen, and what a browser does with them comes from knowledge of CSS.
+
+### Bug
+**3. A combinator gets into `::slotted()` or `:host()` by way of `:is()` or `:not()`, and the style is lost with no warning.** Few sheets will have this shape.
+- Input: component `c` has `rule(".a .b", [rule("::slotted(p&)", [set("top", 0)])])`.
+- Right answer: a `Problem`, which `::slotted(&)` gets under the same parent. NOTES.md says that a selector is refused if, once `&` is expanded, it has a combinator in `:host()`, `:host-context()` or `::slotted()`. In Selectors Level 4, `:is()` and `:not()` pass that limit on to their arguments, so the selector can't match.
+- It gave `::slotted(p:is(.c__a .c__b)){top:0}`.
+- Under that parent, `:host(.x&)`, `:host(:not(&))` and `:host-context(:not(&))` are accepted too. So is `::slotted(:is(.a > .b))` with no parent.
+- With `:not()` a browser drops the whole rule, so in `.a .b { .x, :host(:not(&)) {…} }`, `.x` loses its style as well.
+
+### More known gaps that could hurt a user, for the owner to decide
+README.md or NOTES.md names or implies each of these, and each compiles with no warning.
+- Two sheets that are compiled apart, each with a component `button`, both give `.button__root` and `@keyframes button__k`. On one page, they restyle each other.
+- `container("card(min-width: 30em)", …)`, with its space missing, is written as it is and never applies.
+- `.a::before { &.on {…} }` gives `.c__a::before.c__on`, which a browser drops.
+- `.list .item { .card:has(&) {…} }` gives `.c__card:has(.c__list .c__item)`, as Sass would. That misses a card that's inside the list and holds an item, which CSS's own nesting matches.
+- 60 components that share `:global(button)::-moz-focus-inner { border: 0 }` give one rule with `border:0` 60 times, since such rules are joined but never merged. This only wastes bytes.
+
+One more is in neither file, and only in a comment in values.stet: `hex` takes all six digits, so `hex(0xfff)` is `#000fff`, a blue, and not white.
+
+### What else was tried, and found nothing
+All of it went through a separate project that added the package as README.md says.
+- 85 real style sheets, with 2,037 top-level rules and blocks. Only a template's `{{…}}` was refused. Each selector kept its declarations, with the same one last for each property, and compiling the output again kept them too. Forty copies of them all, as 3,400 components, took 0.8 s.
+- 20,000 random nests of selector lists, with suffixes, `:global(…)` and `&` in parentheses, against a separate model of expanding `&`. The text, the name map and the refusals all agreed.
+- 6,000 random nests of media queries, feature tests and container queries, with `not` and `or`, against a separate model in which a feature may be unknown to the browser. Each sheet applied just where its source did.
+- 5,000 random sheets of animations, defined again under conditions and named bare, quoted, in `var()` and in `if()`, in components such as `1x`, `-` and `é`. Each name played the right frames, and the map was exact.
+- Twenty large shapes, each at two sizes, such as mixins folded 40,000 deep, 40,000 long addresses that differ only in the middle, and 9,000 mixes of ids, classes and elements. The slowest took 3.7 s. That was a list of 4,000 selectors whose body is cut 4,000 times, where time grows with the product.
+- By hand: a caller's own `Value`, lists of lists, very large and small floats, every unit, and odd offsets, escapes and white space.
