@@ -162,3 +162,29 @@ test "a selector that `&` builds is joined with the same one written out" {
   selectors = css_of([first]).trim_suffix(`{top:0}`)
   expect css_of([first, rule(selectors, [left])]) == selectors + `{top:0;left:0}`
 }
+
+test "a rule that uses `revert-rule` isn't joined with an earlier rule, or a later one" {
+  (property, value) = each(
+    ("color", "revert-rule"),
+    ("all", "REVERT-RULE"),
+    ("color", `revert\-rule`),
+    ("color", "var(--c,revert-rule)"),
+  )
+
+  expect css_of([rule(".a", [red]), rule(".a", [set(property, value)])])
+    == `.c__a{color:red}.c__a{` + "{property}:{value}}"
+  expect css_of([rule(".a", [set_important(property, value)]), rule(".a", [red])])
+    == `.c__a{` + "{property}:{value}" + `!important}.c__a{color:red}`
+}
+
+test "other rules may pass it, and it may merge with an equal body" {
+  expect merged([".a color:red", ".a color:revert-rule", ".a top:0"])
+    == `.c__a{color:red;top:0}.c__a{color:revert-rule}`
+  expect merged([".a color:revert-rule", ".b color:revert-rule"])
+    == `.c__a,.c__b{color:revert-rule}`
+}
+
+test "`revert-layer`, and `revert-rule` in a string, keep no rules apart" {
+  expect merged([".a color:red", `.a color:revert-layer content:"revert-rule"`])
+    == `.c__a{color:red;color:revert-layer;content:"revert-rule"}`
+}
