@@ -3,6 +3,7 @@
 import ./flat { Declaration, FlatRule, FlatSelector }
 import ./footprints { Footprint, LastPlaces }
 import ./merge { could_compete, footprint_of }
+import ./syntax
 
 part join_proofs
 
@@ -34,6 +35,20 @@ pub spec fn Joined.keeps_declarations(self, rules: [FlatRule]) -> Bool {
   }
 }
 
+// A rule that could roll itself back takes no other rule's declarations with it.
+pub spec fn Joined.keeps_reverts_apart(self, rules: [FlatRule]) -> Bool {
+  @destinations.size == rules.size and every at, rule in rules {
+    every other in 0..rules.size {
+      if uses_revert_rule(rule) and other != at { @destinations[other] != @destinations[at] }
+    }
+  }
+}
+
+// `revert-rule` undoes what its own rule says of a property, so it matters where that rule ends.
+fn uses_revert_rule(rule: FlatRule) -> Bool {
+  rule.body.any(declaration => syntax.has_keyword(declaration.value, "revert-rule"))
+}
+
 spec fn has_same_target(a: FlatRule, b: FlatRule) -> Bool {
   a.selectors == b.selectors and a.conditions == b.conditions
 }
@@ -56,6 +71,7 @@ pub spec fn is_join_of(after: [FlatRule], before: [FlatRule]) -> Bool {
       and joined.keeps_order(before)
       and joined.keeps_selectors(before)
       and joined.keeps_declarations(before)
+      and joined.keeps_reverts_apart(before)
   }
 }
 
@@ -141,6 +157,7 @@ fn gather(rules: [FlatRule], places: [Size]) -> Joined {
   claim result.keeps_order(rules)
   claim result.keeps_selectors(rules)
   claim result.keeps_declarations(rules)
+  claim result.keeps_reverts_apart(rules)
 
   var joined = empty_rules(rules, places)
   for at, rule in rules {

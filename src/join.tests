@@ -29,7 +29,7 @@ fn random_rules(seed: u64) -> List<FlatRule> {
     selectors: pick(edit rng, lists).words().map(selector_of),
     body: List.filled_by(1 + rng.below(4) / 3, _ => Declaration {
       property: pick(edit rng, properties),
-      value: "{at}",
+      value: if rng.below(12) == 0 { "revert-rule" } else { "{at}" },
     }),
   })
 }
@@ -50,12 +50,18 @@ fn compete(a: FlatRule, b: FlatRule) -> Bool {
   can_tie and a.body.any(x => b.body.any(y => overlap(x.property, y.property)))
 }
 
+fn reverts(rule: FlatRule) -> Bool { rule.body.any(each => each.value == "revert-rule") }
+
 // Returns the nearest rule in a direction that has this one's selectors and conditions, unless a
-// competitor comes first.
+// competitor comes first. Neither may use `revert-rule`.
 fn reachable(rules: [FlatRule], from: Int, step: Int) -> Int? {
+  if reverts(rules[from]) { return none }
+
   var at = from + step
   while rules.get(at) is some(other) {
-    if other.selectors == rules[from].selectors and other.conditions == rules[from].conditions {
+    if other.selectors == rules[from].selectors
+        and other.conditions == rules[from].conditions
+        and not reverts(other) {
       return at
     }
 

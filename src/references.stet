@@ -40,7 +40,7 @@ pub fn renamed(value: Str, defined: Set<Text>, component: ComponentName) -> Text
   while input.peek() is some(c) {
     start = input.offset()
     is_quoted = syntax.is_at_string(input)
-    name = read_token(edit input)
+    name = syntax.read_token(edit input)
     is_function = not is_quoted and input.rest.starts_with("(")
     if place.holds_names
         and not is_function
@@ -65,20 +65,4 @@ pub fn renamed(value: Str, defined: Set<Text>, component: ComponentName) -> Text
   }
 
   output
-}
-
-// Consumes a string, a word or one other character, and returns the name that it spells, if any.
-fn read_token(edit input: scan.Scanner) -> Text {
-  if syntax.is_at_string(input) { return syntax.unquoted(syntax.read_string(edit input)) }
-  if not syntax.is_at_word(input) {
-    _ = input.next()
-    return ""
-  }
-
-  var word = copy input
-  syntax.skip_word(edit input)
-  name = syntax.read_name(edit word)
-
-  // A word such as `url(a.png)` only starts with a name.
-  if word.offset() == input.offset() { name } else { "" }
 }

@@ -270,3 +270,34 @@ pub fn skip_word(edit input: Scanner) {
   if not address.eat(")") { fail expected(address, "`)`, or quotes around the address") }
   input = address
 }
+
+// Consumes a string, a word or one other character, and returns the name that it spells, if any.
+pub fn read_token(edit input: Scanner) -> Text {
+  if is_at_string(input) { return unquoted(read_string(edit input)) }
+  if not is_at_word(input) {
+    _ = input.next()
+    return ""
+  }
+
+  var word = copy input
+  skip_word(edit input)
+  name = read_name(edit word)
+
+  // A word such as `url(a.png)` only starts with a name.
+  if word.offset() == input.offset() { name } else { "" }
+}
+
+// Whether a tidied value has a keyword, in any spelling and at any depth. The text of a string or
+// an address isn't one, and nor is a function's name.
+pub fn has_keyword(value: Str, keyword: Str) -> Bool {
+  var input = scan.new(value)
+  while not input.is_at_end() {
+    is_quoted = is_at_string(input)
+    name = read_token(edit input) catch _ { panic("a tidied value can be read again") }
+    if not is_quoted and name.equals_no_case_ascii(keyword) and not input.rest.starts_with("(") {
+      return true
+    }
+  }
+
+  false
+}

@@ -89,3 +89,32 @@ test "a string goes on past any line break that's escaped, and no other" {
   expect tidy("'a\\{line_break}b'") == "'a\\{line_break}b'"
   expect tidy("'a{each("", "\\\\", "\\{line_break}")}{line_break}b'") fails Invalid { .. }
 }
+
+// Each has a `%` where a token can stand. An escape at its end may take one of the two spaces.
+const places: List<Text> = [
+  "%", "a %", "1px,%  b", "var(--c, f(%))", "if(a: b; else:%)", "'a'%/[a]",
+]
+
+test "a keyword is found wherever it stands, however each character is spelled" (ways: [u8; 11]) {
+  var spelled = ""
+  for at, byte in "revert-rule".bytes {
+    c = "{Char(byte)}"
+    spelled.add(match ways[at] % 5 {
+      0 => c
+      1 => c.upper_ascii()
+      2 => "\\{Int(byte).hex(1)} "
+      3 => "\\{Int(c.upper_ascii()[0]).hex(6)}"
+      else => if c == "e" { c } else { "\\{c}" }  // `\e` would be a number.
+    })
+  }
+
+  for place in places {
+    expect has_keyword(tidy(place.replace("%", spelled)), "revert-rule")
+  }
+}
+
+test "text that only looks like a keyword isn't one" {
+  token = each(`"%"`, `'a\' %'`, "url(%)", "URL( a,% )", `url("%")`, "--%", "%s", "1%", "#%", "%()")
+  value = each(places).replace("%", token).replace("%", "revert-rule")
+  expect not has_keyword(tidy(value), "revert-rule")
+}

@@ -19,6 +19,7 @@ const properties: List<Text> = [
   "all",
 ]
 
+const values: List<Text> = ["0", "0", "0", "0", "1", "1", "1", "1", "revert-rule"]
 const longhands: List<Text> = ["margin-top", "margin-left", "color", "--x"]
 const queries: List<Text> = ["screen", "(hover)", "print,(hover)", "not screen and (hover)"]
 const feature_tests: List<Text> = ["(gap: 0)", "not (gap: 0)", "(gap: 0) or (top: 0)"]
@@ -46,7 +47,7 @@ fn random_items(edit rng: Rng, count: Int, depth: Int, is_in_rule: Bool) -> List
     kind = rng.below(12)
     size = 1 + rng.below(8) / 7
     if is_in_rule and (kind < 9 or depth >= 3) {
-      (property, value) = (pick(edit rng, properties), rng.below(2))
+      (property, value) = (pick(edit rng, properties), pick(edit rng, values))
       if rng.below(12) == 0 { set_important(property, value) } else { set(property, value) }
     } else if kind == 9 {
       inner = random_items(edit rng, size, depth + 1, is_in_rule)
@@ -119,15 +120,16 @@ pub fn Browser.enters(self, head: Str) -> Bool {
   @holds(head.strip_prefix("@supports ") else panic("the model doesn't know {head}"))
 }
 
-// A declaration that the browser has kept, for one selector.
-data Entry { selector: Text, property: Text, value: Text, is_important: Bool }
+// A declaration that the browser has kept, for one selector. A rule is known by the position of its
+// first entry.
+data Entry { rule: Int, selector: Text, property: Text, value: Text, is_important: Bool }
 
-fn Browser.keep(self, edit entries: List<Entry>, selectors: [Text], declaration: Str) {
+fn Browser.keep(self, edit entries: List<Entry>, rule: Int, selectors: [Text], declaration: Str) {
   if not @knows_odd and selectors.any(selector => selector.contains(":-odd")) { return }
 
   [property, value, ..] = declaration.split_in(ascii_set(":!")) else panic("it has no value")
   for selector in selectors {
-    entries.push(Entry { selector, property, value, is_important: declaration.has('!') })
+    entries.push(Entry { rule, selector, property, value, is_important: declaration.has('!') })
   }
 }
 
@@ -138,14 +140,15 @@ fn Browser.read_source(
   component: Str,
   parents: [Text],
 ) {
-  for item in items {
+  var start = entries.size
+  for item in without_mixins(items) {
     match item {
       :declaration(each) => {
         importance = if each.is_important { "!" } else { "" }
-        @keep(edit entries, parents, "{each.property}:{each.value}{importance}")
+        @keep(edit entries, start, parents, "{each.property}:{each.value}{importance}")
       }
       :keyframes(_, _) => {}  // playing.tests has these.
-      :mixin(inner) => @read_source(edit entries, inner, component, parents)
+      :mixin(_) => panic("each was replaced by its items")
       :media(list, inner) => if @matches(list) {
         @read_source(edit entries, inner, component, parents)
       }
@@ -158,7 +161,14 @@ fn Browser.read_source(
         @read_source(edit entries, inner, component, selectors)
       }
     }
+
+    // As in CSS's own nesting, the declarations after a block are a rule of their own.
+    if item is not :declaration(_) { start = entries.size }
   }
+}
+
+fn without_mixins(items: [Item]) -> List<Item> {
+  items.flat_map(item => if item is :mixin(inner) { without_mixins(inner) } else { [item] })
 }
 
 fn Browser.read_sheet(self, css: Str) -> List<Entry> {
@@ -175,8 +185,9 @@ fn Browser.read_sheet(self, css: Str) -> List<Entry> {
     if open.has(false) { continue }
 
     selectors = parts[parts.size - 2].split(',').map(selector => copy selector)
+    start = entries.size
     for declaration in parts[parts.size - 1].split(';') {
-      @keep(edit entries, selectors, declaration)
+      @keep(edit entries, start, selectors, declaration)
     }
   }
 
@@ -199,6 +210,12 @@ fn rank(entry: Entry, position: Int) -> Rank {
   )
 }
 
+// Whether a rule's strongest declaration of a longhand takes back all of its others.
+fn is_rolled_back(rule: Int, entries: [Entry], longhand: Str) -> Bool {
+  own = entries.filter(entry => entry.rule == rule and sets(entry.property, longhand))
+  own.sorted_by(entry => entry.is_important).last() is some(last) and last.value == "revert-rule"
+}
+
 // Returns what a longhand is set by on an element that matches two selectors, for each two. If
 // those all agree between two sheets, so does every larger set of selectors.
 fn winners(entries: [Entry], longhand: Str) -> Map<(Text, Text), Text> {
@@ -206,6 +223,7 @@ fn winners(entries: [Entry], longhand: Str) -> Map<(Text, Text), Text> {
   for position, entry in entries {
     candidate = (rank(entry, position), "{entry.property}:{entry.value}")
     if sets(entry.property, longhand)
+        and not is_rolled_back(entry.rule, entries, longhand)
         and not (best.get(entry.selector) is some(held) and held > candidate) {
       best[entry.selector] = candidate
     }
