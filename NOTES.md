@@ -42,6 +42,7 @@
 
 ### Joining
 - Rules are joined if they have the same emitted selectors, in the same order, under the same conditions of every kind. They may be far apart, come from different components or have selectors that only some browsers know. Lists that only overlap stay apart.
+- A rule that uses `revert-rule` is never joined, and the others are joined past it on the usual terms. It may still merge. The keyword counts in any property, in any letter case, with escapes, and anywhere in a value but a string, an address or a function's name.
 - First each rule moves up to the one before it with its selectors, if it passes no competitor. Then each that's left moves down to the next one, on the same terms. Otherwise they stay apart, since rule 1 comes first.
 - A rule moves whole, and no other rule is moved to make way for it. The joined declarations keep their order, and repeats are kept.
 - Equal bodies merge first, and then rules are joined. If any were, the whole sheet is merged once more. Rules that this leaves with the same selectors aren't joined again.

@@ -113,6 +113,7 @@ fn has_repeats(rules: [FlatRule]) -> Bool {
 
 // Returns each rule's place, which is the position of the rule that it will be written with. A rule
 // moves up to the latest place with its selectors and conditions if nothing between could clash.
+// One that uses `revert-rule` stays where it is, and is no place for another.
 fn places_above(rules: [FlatRule]) -> List<Size> {
   claim is_safe(rules, result)
 
@@ -129,11 +130,17 @@ fn places_above(rules: [FlatRule]) -> List<Size> {
         and places[place] == place
         and rules[place].conditions == key.0
         and rules[place].selectors == key.1
+        and not uses_revert_rule(rules[place])
     }
 
     footprint = footprint_of(rule)
-    edit place = latest_places.get_or_insert((rule.conditions, rule.selectors), at)
-    if place < at and last_places.last_clash(footprint) > place { place = at }
+    var place: Size = at
+    if not uses_revert_rule(rule) {
+      edit latest = latest_places.get_or_insert((rule.conditions, rule.selectors), at)
+      if latest < at and last_places.last_clash(footprint) > latest { latest = at }
+      place = latest
+    }
+
     last_places.record(footprint, place)
     places.push(place)
   }
@@ -177,6 +184,7 @@ fn empty_rules(rules: [FlatRule], places: [Size]) -> Joined {
 
   claim result.keeps_order(rules)
   claim result.keeps_selectors(rules)
+  claim result.keeps_reverts_apart(rules)
   claim every rule in result.rules { rule.body.is_empty() }
 
   var kept = List<FlatRule>(), positions = List<Size>()

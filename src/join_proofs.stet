@@ -2,6 +2,10 @@
 
 part of join
 
+spec fn can_be_one_rule(a: FlatRule, b: FlatRule) -> Bool {
+  has_same_target(a, b) and not uses_revert_rule(a) and not uses_revert_rule(b)
+}
+
 // Each rule stays where it is or joins one like it that does, and no two rules that could compete
 // change their order.
 spec fn is_safe(rules: [FlatRule], places: [Size]) -> Bool {
@@ -11,7 +15,9 @@ spec fn is_safe(rules: [FlatRule], places: [Size]) -> Bool {
 spec fn is_safe_so_far(rules: [FlatRule], places: [Size]) -> Bool {
   places.size <= rules.size
     and (every at, place in places {
-      place < places.size and places[place] == place and has_same_target(rules[at], rules[place])
+      place < places.size
+        and places[place] == place
+        and (place == at or can_be_one_rule(rules[at], rules[place]))
     })
     and every later in 0..places.size {
       every earlier in 0..later {
