@@ -1,7 +1,7 @@
 # Notes
 
 ## Open questions about the spec
-- **Should two rules be joined at a third place?** In `.a{top:0}.b{left:1px}.c{top:1px}.a{left:0}`, neither `.a` can reach the other, though both could stand between `.b` and `.c`. They're left apart, as two equal bodies would be. A rule in a new place can cut a shared block in two, and so make the sheet longer.
+None.
 
 ## Rules that must always hold
 1. Merging and joining never change how a page looks, whatever the conditions. A declaration never moves past another that could set the same property at equal specificity, shorthands included.
@@ -44,6 +44,7 @@
 - Rules are joined if they have the same emitted selectors, in the same order, under the same conditions of every kind. They may be far apart, come from different components or have selectors that only some browsers know. Lists that only overlap stay apart.
 - A rule that uses `revert-rule` is never joined, and the others are joined past it on the usual terms. It may still merge. The keyword counts in any property, in any letter case, with escapes, and anywhere in a value but a string, an address or a function's name.
 - First each rule moves up to the one before it with its selectors, if it passes no competitor. Then each that's left moves down to the next one, on the same terms. Otherwise they stay apart, since rule 1 comes first.
+- Two rules that can't reach each other aren't joined at a third place. So `.a{top:0}.b{left:1px}.c{top:1px}.a{left:0}` stays as it is, though both `.a` could stand between `.b` and `.c`.
 - A rule moves whole, and no other rule is moved to make way for it. The joined declarations keep their order, and repeats are kept.
 - Equal bodies merge first, and then rules are joined. If any were, the whole sheet is merged once more. Rules that this leaves with the same selectors aren't joined again.
 - A block that's left with nothing in it isn't written.
