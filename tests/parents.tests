@@ -1,7 +1,7 @@
 // Puts each kind of parent in each place for an `&`, and checks that no rule is silently lost. The
 // judge is a model of what browsers allow in parentheses, which shares no code with the package.
 
-import nested_css { Component, Item, compile, rule, set }
+import nested_css { Component, Item, Problem, compile, rule, set }
 
 // Whether a browser can use all that's in the parentheses of a list of selectors.
 fn is_usable(list: Str) -> Bool {
@@ -87,4 +87,25 @@ test "whatever adds parentheses, they nest 256 deep in the sheet and no deeper" 
   parent = "{":not(".repeat(own)}a:hover{")".repeat(own)}"
   expected = if depth == 256 { some(meaning.replace("%", parent)) } else { none }
   expect selectors_of(rule(parent, [rule(nested, [top])])) == expected
+}
+
+// Returns the sheet for selectors that are each nested in the one before.
+fn css_of_nest(levels: [Str]) -> Text {
+  var item = top
+  for _, level in reverse levels { item = rule(level, [item]) }
+  compile([Component { name: "c", items: [item] }]).css
+}
+
+test "nesting under a pseudo-element is refused where a browser would drop the rule" {
+  (parent, nested) =
+    each((".a, .a::before", "span"), (".a::before", "&.on"), (".a:after", "& + .b"))
+
+  message = css_of_nest([parent, nested]) catch e { "{e}" }
+  expect message.starts_with("in the component c, the selector `{nested}` is refused")
+  expect css_of_nest([".a::part(x)[open]"]) fails Problem { text: ".a::part(x)[open]", .. }
+}
+
+test css_of_nest {
+  [".a::before", ".dark &"]          => `.c__dark .c__a::before{top:0}`
+  [".a::part(x)", "&:hover::before"] => `.c__a::part(x):hover::before{top:0}`
 }
