@@ -1,12 +1,15 @@
 // Puts each kind of parent in each place for an `&`, and checks that no rule is silently lost. The
-// judge is a model of what browsers allow in parentheses, which shares no code with the package.
+// judge is a model of what browsers allow in a selector, which shares no code with the package.
 
 import nested_css { Component, Item, Problem, compile, rule, set }
 
-// Whether a browser can use all that's in the parentheses of a list of selectors.
+const element_starts: List<Text> = ["::", ":before", ":after", ":first-line", ":first-letter"]
+
+// Whether a browser can use all of a list of selectors.
 fn is_usable(list: Str) -> Bool {
-  var open = List<Str>()
+  var open = List<Str>(), is_past_element = false
   for at, byte in list.bytes {
+    starts_element = element_starts.any(start => list[at..].starts_with(start))
     if byte == '(' {
       name = list[..at].cut_last(':').1 else panic("only a pseudo-class has parentheses")
       if name == "has" and open.has("has") { return false }
@@ -14,11 +17,11 @@ fn is_usable(list: Str) -> Bool {
     } else if byte == ')' {
       _ = open.pop()
     } else if open.last() is some(name) {
-      if ["::", ":after", ":first-line"].any(start => list[at..].starts_with(start)) {
-        return false
-      }
-
+      if starts_element { return false }
       if name is "host" | "host-context" | "slotted" and byte is ',' | ' ' | '>' { return false }
+    } else {
+      if is_past_element and byte is ' ' | '>' | '+' | '~' | '.' | '#' | '[' { return false }
+      is_past_element = starts_element or is_past_element and byte != ','
     }
   }
 
@@ -33,6 +36,8 @@ const parents: List<Text> = [
 const places: List<(Text, Text)> = [
   ("&:focus", "%:focus"),
   ("p &", "p %"),
+  ("p", "% p"),
+  ("&[a]", "%[a]"),
   ("p&", "p:is(%)"),
   ("&&", "%:is(%)"),
   (":not(&)", ":not(%)"),
@@ -108,4 +113,33 @@ test "nesting under a pseudo-element is refused where a browser would drop the r
 test css_of_nest {
   [".a::before", ".dark &"]          => `.c__dark .c__a::before{top:0}`
   [".a::part(x)", "&:hover::before"] => `.c__a::part(x):hover::before{top:0}`
+}
+
+// What can come next in a selector, spelled as the sheet spells it.
+const steps: List<Text> = [
+  " p", ">p", "+p", "~p", "#a", "[a]", ":hover", ":not(#a [b])", "::marker", "::part(a)", ":before",
+  ":after", ":first-line", ":first-letter",
+]
+
+test "three steps are accepted just if a browser can use them, wherever nesting cuts them" {
+  (first, second) = (each(steps), each(steps))
+  for third in steps {
+    spelled = "b{first}{second}{third}"
+    expected = if is_usable(spelled) { some(spelled) } else { none }
+    expect selectors_of(rule(spelled, [top])) == expected
+    expect selectors_of(rule("b{first}", [rule("&{second}{third}", [top])])) == expected
+    expect selectors_of(rule("b{first}{second}", [rule("&{third}", [top])])) == expected
+    expect (selectors_of(rule("i,{spelled},i#c", [top])) is none) == (expected is none)
+  }
+}
+
+test "a pseudo-element is known by its name, however that's spelled, and so is a class" {
+  class = each(".a", ":global(.a)", ":hover.a", " .a")
+  for element in [":BEFORE", `:\61 fter`, "::-x-new", "::slotted(p)", ":global(::marker)"] {
+    expect selectors_of(rule("b{element}", [rule("&{class}", [top])])) is none
+  }
+
+  for other in [":before-x", ":first-child", `:\:a`, `.a\:\:b`, `[a="::b"]`, ":x(::b)"] {
+    expect selectors_of(rule("b{other}", [rule("&{class}", [top])])) is not none
+  }
 }
