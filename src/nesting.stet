@@ -7,22 +7,42 @@ import ./syntax { Invalid }
 // expanded. A rule at the top has no parents. Repeats are dropped, or each `&` in the next level
 // would multiply them.
 pub fn expand(written: [Selector], parents: [Selector]) -> List<Selector> {
-  check_parentheses(written)
+  check_usable(written)
   if parents.is_empty() {
     if written.any(needs_parent) { fail Invalid { why: "it needs a parent rule, and has none" } }
     return Set.of(written).keys()
   }
 
   expanded = written.flat_map(selector => replace_parents(with_parent(selector), parents))
-  check_parentheses(expanded)
+  check_usable(expanded)
   Set.of(expanded).keys()
 }
 
-// Refuses what a browser can't use in parentheses, since the rule would silently not apply.
-fn check_parentheses(list: [Selector]) {
+// Refuses what a browser can't use, since the rule would silently not apply.
+fn check_usable(list: [Selector]) {
   for selector in list {
     check_selector(selector, is_argument: false, is_in_has: false) catch TooDeep(_) {
       fail selectors.too_deep
+    }
+
+    check_after_element(selector)
+  }
+}
+
+// Which pseudo-classes and pseudo-elements may follow a pseudo-element differs among browsers, so
+// all of them are let through.
+fn check_after_element(selector: Selector) {
+  var element: Str? = none
+  for compound in selector.compounds {
+    if element is some(name) {
+      fail Invalid { why: "a combinator can't come after `{name}`" }
+    }
+
+    for part in compound.parts {
+      if part is :pseudo(pseudo) and pseudo.is_element() { element = pseudo.name }
+      if element is some(name) and part is not :pseudo(_) | :parent(_) {
+        fail Invalid { why: "a class, an id or an attribute can't come after `{name}`" }
+      }
     }
   }
 }

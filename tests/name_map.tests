@@ -72,9 +72,10 @@ const top = set("top", 0)
 
 test "a local class is listed once, under the name in the CSS, wherever it stands" {
   place = each(places)
+  sibling = if place.starts_with("::") { "%+&" } else { "&+%" }  // A pseudo-element comes last.
   for first in classes {
     for second in classes {
-      inner = rule("&+.{second.written}", [top])
+      inner = rule(sibling.replace("%", ".{second.written}"), [top])
       expect_names(sheet_of([rule(place.replace("%", ".{first.written}"), [inner])]), [
         first.name,
         second.name,
@@ -89,9 +90,10 @@ test "a local class is listed once, under the name in the CSS, wherever it stand
 test "a global class is neither listed nor renamed, and the next class is local again" {
   place = each(places.filter(text => not text.starts_with("p,")))
   written = each(place.replace("%", ":global(.g)"), ":global({place.replace("%", ".g")})")
-  sheet = sheet_of([rule("{written} .a", [top])])
+  next = if place.starts_with("::") { ":not(%)" } else { " %" }
+  sheet = sheet_of([rule(written + next.replace("%", ".a"), [top])])
   expect_names(sheet, ["a"])
-  expect_selectors(sheet, "{place.replace("%", ".g")} .$a")
+  expect_selectors(sheet, place.replace("%", ".g") + next.replace("%", ".$a"))
 }
 
 test "a suffix makes a class of its own, wherever it stands" {

@@ -29,7 +29,7 @@ fn css_of(selector: Str, value: Str) -> Text {
 }
 
 test "a name never runs into the combinator after it" {
-  sigil = each("", ".", "#", ":", "::")
+  sigil = each("", ".", "#", ":")
   name = each("u", "a", "menu", "-u", "u-", "--", "a--")
   for combinator in [">", "+", "~"] {
     for next in ["a", "DIV", "p", "-a", "--", "*", "#a"] {
