@@ -143,3 +143,16 @@ test "a pseudo-element is known by its name, however that's spelled, and so is a
     expect selectors_of(rule("b{other}", [rule("&{class}", [top])])) is not none
   }
 }
+
+test "a combinator can't get into `:host()` or `::slotted()` through `:is()` and the like" {
+  nested = each("::slotted(p&)", ":host(:where(&))", ".x, :host-context(:not(&))")
+  message = css_of_nest([".a .b", nested]) catch e { "{e}" }
+  expect message.starts_with("in the component c, the selector `{nested}` is refused")
+  expect css_of_nest(["::slotted(:is(:not(.a > .b)))"]) fails Problem { subject: :selector, .. }
+}
+
+test css_of_nest {
+  [":host(:is(.a, .b)) > .c"] => `:host(:is(.c__a,.c__b))>.c__c{top:0}`
+  [":host(:has(> .a))"]       => `:host(:has(>.c__a)){top:0}`
+  [".a", "::slotted(p&)"]     => `::slotted(p:is(.c__a)){top:0}`
+}
