@@ -18,7 +18,13 @@ fn is_usable(list: Str) -> Bool {
       _ = open.pop()
     } else if open.last() is some(name) {
       if starts_element { return false }
-      if name is "host" | "host-context" | "slotted" and byte is ',' | ' ' | '>' { return false }
+      if name is "host" | "host-context" | "slotted" and byte == ',' { return false }
+
+      // These three hand down the limits of the place where they stand.
+      limiter = open.last_where(each => each is not "is" | "where" | "not")
+      if limiter is some("host" | "host-context" | "slotted") and byte is ' ' | '>' | '+' | '~' {
+        return false
+      }
     } else {
       if is_past_element and byte is ' ' | '>' | '+' | '~' | '.' | '#' | '[' { return false }
       is_past_element = starts_element or is_past_element and byte != ','
@@ -49,6 +55,8 @@ const places: List<(Text, Text)> = [
   (":host-context(&) p", ":host-context(%) p"),
   ("::slotted(&:focus)", "::slotted(%:focus)"),
   (":is(:host(&))", ":is(:host(%))"),
+  (":host(:not(&))", ":host(:not(%))"),
+  ("::slotted(p&)", "::slotted(p:is(%))"),
 ]
 
 const top = set("top", 0)
@@ -155,4 +163,35 @@ test css_of_nest {
   [":host(:is(.a, .b)) > .c"] => `:host(:is(.c__a,.c__b))>.c__c{top:0}`
   [":host(:has(> .a))"]       => `:host(:has(>.c__a)){top:0}`
   [".a", "::slotted(p&)"]     => `::slotted(p:is(.c__a)){top:0}`
+}
+
+const wrappers: List<Text> = [
+  ":host(%)", ":host-context(%)", "::slotted(%)", ":is(%)", ":where(p,%)", "p:not(%,p):hover",
+  ":is(p>%)", ":has(%)", ":nth-child(1 of %)", ":matches(%)",
+]
+
+// Takes wrappers from the outside in, and tries each kind of selector in the innermost.
+fn expect_judged_like_model(layers: [Text]) {
+  var place = "%"
+  for layer in layers { place = place.replace("%", layer) }
+  for inner in ["#a", "#a i", "#a>i", "#a+i", "#a~i"] {
+    spelled = place.replace("%", inner)
+    expected = if is_usable(spelled) { some(spelled) } else { none }
+    expect selectors_of(rule(spelled, [top])) == expected
+    expect selectors_of(rule(inner, [rule(place.replace("%", "&"), [top])])) == expected
+  }
+}
+
+test "a combinator in any three parentheses is accepted just if a browser can use it" {
+  expect_judged_like_model(List.filled_by(3, _ => each(wrappers)))
+}
+
+test "so is one that's deeper" (picks: [u8; 6]) {
+  expect_judged_like_model(picks.map(pick => wrappers[Int(pick) % wrappers.size]))
+}
+
+test "a combinator is found as deep as parentheses can go" {
+  deep = ":host({":not(".repeat(255)}&{")".repeat(256)}"
+  expect selectors_of(rule("a", [rule(deep, [top])])) is not none
+  expect selectors_of(rule("a b", [rule(deep, [top])])) is none
 }
