@@ -28,7 +28,7 @@ None.
 - A rule with no declarations, or under conditions that can't hold together (`print` inside `screen`), is left out. Its classes are still in the name map.
 - An `&` that doesn't start its compound, as in `a&`, is written with `:is(…)`.
 - In `:not(&)` and the like, all the parents go in one list. `:host(&)`, `:host-context(&)` and `::slotted(&)` take no list, so they give a selector for each parent.
-- A selector is refused if, once `&` is expanded, it has a pseudo-element in parentheses, a `:has()` inside another, or a list or a combinator in `:host()`, `:host-context()` or `::slotted()`.
+- A selector is refused if, once `&` is expanded, it has a pseudo-element in parentheses, a `:has()` inside another, or a list or a combinator in `:host()`, `:host-context()` or `::slotted()`. There, a combinator also counts if it's reached through `:is()`, `:where()` or `:not()`, at any depth. A list in those three doesn't, and nor does a combinator in another pseudo-class, such as `:has()`.
 - A selector is refused if, once `&` is expanded, a combinator, a class, an id or an attribute comes after a pseudo-element, outside parentheses. A pseudo-element is any name with two colons, or `:before`, `:after`, `:first-line` or `:first-letter`.
 - Only classes in selectors and the animations that a component defines are local. Ids, container names and custom properties are left as they are.
 - The arguments of a pseudo-class that the package doesn't know are copied as text, so a class, a `:global(…)` or an `&` there isn't replaced.

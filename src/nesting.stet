@@ -70,9 +70,21 @@ fn check_pseudo(pseudo: Pseudo, is_argument: Bool, is_in_has: Bool) {
     fail Invalid { why: "one `:has()` would be inside another, where it matches nothing" }
   }
 
-  if pseudo.takes_one_compound() and pseudo.selectors.sum(inner => inner.compounds.size) > 1 {
+  if pseudo.takes_one_compound()
+      and (pseudo.selectors.size > 1 or pseudo.selectors.any(has_combinator)) {
     fail Invalid { why: "`{pseudo.name}()` can't hold a list or a combinator" }
   }
+}
+
+// It looks inside `:is()`, `:where()` and `:not()`, which can only hold a combinator where one
+// could stand without them.
+fn has_combinator(selector: Selector) -> Bool {
+  [only] = selector.compounds else return true
+  only.parts.any(part => {
+    part is :pseudo(pseudo)
+      and pseudo.name is ":is" | ":where" | ":not"
+      and pseudo.selectors.any(has_combinator)
+  })
 }
 
 fn needs_parent(selector: Selector) -> Bool {
