@@ -83,3 +83,21 @@ test "an unreadable container query is refused" {
     == "in the component c, the container query `card (min-width: 1px` is refused: "
       + "expected `)`, but found the end"
 }
+
+test "a container's name with no space after it is refused" {
+  message = css_of([container("card(min-width: 30em)", [rule(".a", [top])])]) catch e { "{e}" }
+  expect message
+    == "in the component c, the container query `card(min-width: 30em)` is refused: "
+      + "a container's name needs a space after it"
+}
+
+test "a query may start with a function that CSS has, and hold any function in parentheses" {
+  (written, compact) = each(
+    ("card (min-width: 30em)", "card (min-width:30em)"),
+    ("scroll-state(stuck: top)", "scroll-state(stuck:top)"),
+    ("(future(x))", "(future(x))"),
+  )
+
+  expect css_of([container(written, [rule(".a", [top])])])
+    == "@container {compact}" + `{.c__a{top:0}}`
+}
