@@ -104,3 +104,47 @@ test "an unreadable container query is refused" {
   )
   expect parse_container_query(text) fails Invalid { .. }
 }
+
+// Some of these only start or end like a function that CSS has.
+const names: List<Text> = [
+  "card",
+  "a",
+  "Card-2",
+  "--card",
+  "_",
+  "größe",
+  `\31 a`,
+  "styles",
+  "my-style",
+  "scroll",
+  "anchor",
+  "anchored-1",
+  "not-card",
+  "selector",
+  "url",
+]
+
+test "no query that has a name is accepted without the space after it" {
+  name = each(names)
+  condition = each("(a: b)", "(10em < width)", "((a) or (b))", "(a) and (b)", "(style(--a))")
+  expect parse_container_query("{name} {condition}").starts_with("{name} (")
+  expect parse_container_query("{each("", " \n")}{name}{condition}") fails Invalid {
+    why: "a container's name needs a space after it",
+  }
+}
+
+test "only three functions can start a query, in any letter case" {
+  name = each("style", "scroll-state", "anchored")
+  text = "{each(name, name.upper_ascii())}(--a){each("", " and (b)")}"
+  expect parse_container_query(text) == text
+}
+
+test "any function can stand elsewhere, or start a feature test" {
+  function = "{each(names.filter(name => name is not `\31 a` | "url"))}(a)"
+  text = each("(%)", "card %", "not %", "(a) and %", "style(--a) or %").replace("%", function)
+  expect parse_container_query(text) == text and joined([function]) == function
+}
+
+test "an operator with no space after it isn't taken for a name" {
+  expect parse_container_query("NOT(a: b)") fails Invalid { why: "`NOT` needs a space after it" }
+}
