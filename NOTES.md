@@ -58,6 +58,7 @@ None.
 - The value in `style(--x: a, b)` is compacted just as a declaration's is, to `a,b`, so it matches what a component sets.
 - `and` mixed with `or` without parentheses is refused, at any depth. So are `not(`, `and(` and `or(` with no space, which a browser reads as functions.
 - A container query has an optional name and one condition. A name alone, a list with commas, and a name that CSS reserves, such as `none`, are refused.
+- A container query that starts with a function is refused as a name with no space after it, unless that's `style`, `scroll-state` or `anchored`, in any letter case.
 
 ### Animations
 - An animation doesn't split the body that it sits in. A condition does, even one that only holds an animation.

@@ -22,15 +22,27 @@ pub fn join(tests: [Condition]) -> Text {
 pub fn parse_container_query(text: Str) -> Text fails Invalid {
   var input = scan.new(text)
   _ = skip_spaces(edit input)
-  if is_at_operator(input, "not") or is_at_opening(input) { return read_to_end(edit input).text }
+  if is_at_unnamed_query(input) { return read_to_end(edit input).text }
 
   name = syntax.read_identifier(edit input, "a container's name or a condition in parentheses")
+  if input.rest.starts_with("(") {
+    fail Invalid { why: "a container's name needs a space after it" }
+  }
+
   if syntax.is_reserved(name) or is_operator(name) {
     fail Invalid { why: "a container can't be named `{name}`" }
   }
 
   if not skip_spaces(edit input) { fail expected(input, "a space and a condition") }
   "{syntax.identifier(name)} {read_to_end(edit input).text}"
+}
+
+// A function that container queries don't have is taken for a name that has lost its space. An
+// operator that has lost its space is left for `read_term` to refuse.
+fn is_at_unnamed_query(input: Scanner) -> Bool {
+  var ahead = copy input
+  function = eat_opening(edit ahead) else return is_at_operator(input, "not")
+  function.lower_ascii() is "" | "style" | "scroll-state" | "anchored" or is_operator(function)
 }
 
 fn read_to_end(edit input: Scanner) -> Condition {
@@ -97,11 +109,6 @@ fn eat_opening(edit input: Scanner) -> Text? {
   if not ((function.is_empty() or is_function) and ahead.eat("(")) { return none }
   input = ahead
   function
-}
-
-fn is_at_opening(input: Scanner) -> Bool {
-  var ahead = copy input
-  eat_opening(edit ahead) is not none
 }
 
 // Reads a feature or a condition that follows an opening parenthesis, and consumes the closing one.
