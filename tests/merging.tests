@@ -134,3 +134,25 @@ test "rules are merged right up to that size, and then start another" {
 test "a typo that starts like a custom property takes no other rule down with it" {
   expect is_left_alone(["--active:hover top:0", "b top:0"])
 }
+
+// Compiles components that each have just this rule.
+fn shared_by(count: Int, item: Item) -> Text {
+  compile(List.filled_by(count, at => Component { name: "c{at}", items: [item] })).css
+}
+
+test "a reset that hundreds of components share has its body once" {
+  reset = rule("*, *::before, *::after", [set("box-sizing", "border-box")])
+  expect shared_by(each(390, 391), reset) == `*,*::before,*::after{box-sizing:border-box}`
+}
+
+test "so does one whose selector only some browsers know" {
+  reset = rule("button::-moz-focus-inner", [set("border", 0)])
+  expect shared_by(60, reset) == `button::-moz-focus-inner{border:0}`
+}
+
+test "such a selector merges with itself on the usual terms, and with no other" {
+  (a, b) = (".a::-moz-range-thumb", ".b::-moz-range-thumb")
+  expect merged(["{a} top:0", "{a} top:0", "{b} top:0"])
+    == `.c__a::-moz-range-thumb{top:0}.c__b::-moz-range-thumb{top:0}`
+  expect is_left_alone(["{a} top:0", "{b} top:1px", "{a} top:0"])
+}
