@@ -156,3 +156,12 @@ test "such a selector merges with itself on the usual terms, and with no other" 
     == `.c__a::-moz-range-thumb{top:0}.c__b::-moz-range-thumb{top:0}`
   expect is_left_alone(["{a} top:0", "{b} top:1px", "{a} top:0"])
 }
+
+test "any shared rule whose selectors fit gives the sheet that it gives alone" {
+  short = each("a", "a,b", "::-moz-a", "a,:-odd", ":has(a),b")
+  padding = each(0, 100, 4096, 8192 - short.size)
+  body: List<Item> = [set("top", each("0", "revert-rule")), set("all", "unset")]
+  own = rule("{short}{if padding > 0 { ",{"p".repeat(padding - 1)}" } else { "" }}", body)
+  item = each(own, media("print", [own]))
+  expect shared_by(each(2, 3, 100), item) == shared_by(1, item)
+}
