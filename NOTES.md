@@ -13,6 +13,7 @@ None.
 7. The animation map lists every local animation exactly once, even if its conditions can't hold.
 8. Joining leaves every selector with just the declarations that it had, under the same conditions.
 9. Joining never makes a sheet longer than merging alone does.
+10. No merge puts a selector that some browser would drop with selectors from a different list, or gives a rule more than 8,192 bytes of selectors.
 
 ## Other rules that a user would notice
 - The order is strict. A declaration doesn't pass a competitor even if the two have the same value, if only one is `!important`, or if their conditions exclude each other. The one exception is the merge itself, where two equal bodies become one.
@@ -20,10 +21,10 @@ None.
 - Nesting is as in Sass: `.a, #b { & p {…} }` gives `.a p,#b p`, each with its own specificity.
 - Only merges and a selector's parentheses are limited in size or depth. Nested lists multiply, so a rule can expand past the 8,192 simple selectors that Chrome reads, and it isn't split.
 - Two rules merge only if their declarations are the same, in the same order, under the same conditions of every kind. The later moves up if it can, and otherwise the earlier moves down.
-- A merge never gives a rule more than 8,192 bytes of selectors, since Chrome ignores what follows that many simple selectors. The next rule with that body starts another.
+- A merge stops at 8,192 bytes of selectors, since Chrome ignores what follows that many simple selectors. A selector counts once, however many rules bring it. The next rule with that body starts another. A rule whose own list is longer than that doesn't even merge with a copy of itself, though the two may be joined.
 - A property that src/property_table.stet doesn't know could set anything, as `all` could. A logical property could be any of the physical ones in its family. A vendor prefix is ignored.
 - A selector whose specificity browsers may disagree on, such as `:-webkit-any(…)`, ties with every other.
-- A rule isn't merged unless all of its selectors have worked in every major browser since 2022. src/portability.stet lists those.
+- Unless all of a rule's selectors have worked in every major browser since 2022, it only merges with a rule that has the same emitted selectors, in the same order. src/portability.stet lists those that have.
 - Declarations after a nested rule stay after it, unless their rule is joined with an earlier one. Repeated declarations are kept, since they may be fallbacks.
 - A rule with no declarations, or under conditions that can't hold together (`print` inside `screen`), is left out. Its classes are still in the name map.
 - An `&` that doesn't start its compound, as in `a&`, is written with `:is(…)`.

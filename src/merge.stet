@@ -33,6 +33,14 @@ pub spec fn is_portable(rule: FlatRule) -> Bool {
   every selector in rule.selectors { selector.is_portable }
 }
 
+spec fn can_share_a_list(a: FlatRule, b: FlatRule) -> Bool {
+  (is_portable(a) and is_portable(b)) or are_same_selectors(a.selectors, b.selectors)
+}
+
+spec fn are_same_selectors(a: [FlatSelector], b: [FlatSelector]) -> Bool {
+  every selector: FlatSelector { a.has(selector) == b.has(selector) }
+}
+
 // `destinations` says which of the merged rules each of the original ones became.
 pub data Merged { rules: List<FlatRule>, destinations: List<Size> }
 
@@ -66,12 +74,12 @@ pub spec fn Merged.adds_nothing(self, rules: [FlatRule]) -> Bool {
   }
 }
 
-// A selector that a browser might drop takes no other rule down with it.
-pub spec fn Merged.joins_only_portable(self, rules: [FlatRule]) -> Bool {
+// A selector that a browser might drop takes no other list down with it.
+pub spec fn Merged.keeps_unportable_apart(self, rules: [FlatRule]) -> Bool {
   @destinations.size == rules.size and every later in 0..rules.size {
     every earlier in 0..later {
       if @destinations[earlier] == @destinations[later] {
-        is_portable(rules[earlier]) and is_portable(rules[later])
+        can_share_a_list(rules[earlier], rules[later])
       }
     }
   }
@@ -83,7 +91,7 @@ pub spec fn is_merge_of(after: [FlatRule], before: [FlatRule]) -> Bool {
       and merged.keeps_order(before)
       and merged.keeps_bodies(before)
       and merged.adds_nothing(before)
-      and merged.joins_only_portable(before)
+      and merged.keeps_unportable_apart(before)
   }
 }
 
@@ -91,7 +99,7 @@ pub fn merge(rules: [FlatRule]) -> Merged {
   claim result.keeps_order(rules)
   claim result.keeps_bodies(rules)
   claim result.adds_nothing(rules)
-  claim result.joins_only_portable(rules)
+  claim result.keeps_unportable_apart(rules)
   claim flat.give_the_same(result.rules, rules)
 
   places = plan(rules)
@@ -169,18 +177,45 @@ fn add_selectors(edit merged: List<FlatRule>, rules: [FlatRule], destinations: [
 const largest_merged_list = 8192
 
 // Rules that will be written as one, at the place of one of them.
-type Group { place: Size, footprint: Footprint, list_size: Int }
+type Group { place: Size, footprint: Footprint, list: SelectorList }
 
-// The bytes that a rule's selectors take, with the commas between them.
-fn list_size(rule: FlatRule) -> Int { rule.selectors.sum(selector => selector.text.size + 1) - 1 }
+// Each selector once, and the bytes that they take with a comma after each.
+type SelectorList { texts: Set<Text> = Set(), size: Int = 0 }
 
-fn Group.list_size_with(self, rule: FlatRule) -> Int { @list_size + 1 + list_size(rule) }
+fn SelectorList.add(edit self, rule: FlatRule) {
+  for selector in rule.selectors {
+    if @texts.add(selector.text) { @size += selector.text.size + 1 }
+  }
+}
+
+fn SelectorList.has_room_for(self, rule: FlatRule) -> Bool {
+  var size = @size - 1, added = Set<Str>()
+  for selector in rule.selectors {
+    if not @texts.has(selector.text) and added.add(selector.text) { size += selector.text.size + 1 }
+  }
+
+  size <= largest_merged_list
+}
+
+// What rules have to have in common to merge. A browser drops a whole rule for one selector that it
+// doesn't know, so for a rule that isn't portable, that includes its list as it's written.
+type MergeKey { conditions: List<Text>, body: List<Declaration>, selectors: List<FlatSelector>? }
+
+fn key_of(rule: FlatRule) -> MergeKey {
+  claim has_key(rule, result)
+
+  MergeKey {
+    conditions: rule.conditions,
+    body: rule.body,
+    selectors: if rule.is_portable() { none } else { Set.of(rule.selectors).keys() },
+  }
+}
 
 // The rules that have been placed so far.
 type Planner {
   groups: List<Group> = [],
   group_of: List<Size> = [],
-  latest_groups: Map<(List<Text>, List<Declaration>), Size> = Map(),
+  latest_groups: Map<MergeKey, Size> = Map(),
   last_places: LastPlaces,
 }
 
@@ -198,9 +233,9 @@ fn plan(rules: [FlatRule]) -> List<Size> {
   planner.group_of.map(index => planner.groups[index].place)
 }
 
-// A rule looks at the latest group with its body and conditions. It moves up to that group if
-// nothing between could clash with it. Failing that, the group moves down to it on the same terms,
-// which can work since their specificities may differ.
+// A rule looks at the latest group with its key. It moves up to that group if nothing between could
+// clash with it. Failing that, the group moves down to it on the same terms, which can work since
+// their specificities may differ.
 fn Planner.place_next(edit self, rules: [FlatRule]) {
   proved require @group_of.size < rules.size and @is_sound(rules)
 
@@ -209,9 +244,8 @@ fn Planner.place_next(edit self, rules: [FlatRule]) {
   at = @group_of.size
   rule = rules[at]
   footprint = footprint_of(rule)
-  if rule.is_portable()
-      and @latest_groups.get((rule.conditions, rule.body)) is some(index)
-      and @groups[index].list_size_with(rule) <= largest_merged_list {
+  key = key_of(rule)
+  if @latest_groups.get(key) is some(index) and @groups[index].list.has_room_for(rule) {
     place = @groups[index].place
     if @last_places.last_clash(footprint) <= place { return @join(rules, footprint, index, place) }
     if @last_places.last_clash(@groups[index].footprint) <= place {
@@ -219,23 +253,28 @@ fn Planner.place_next(edit self, rules: [FlatRule]) {
     }
   }
 
-  @start_group(rules, footprint)
+  @start_group(rules, footprint, key)
 }
 
-fn Planner.start_group(edit self, rules: [FlatRule], take footprint: Footprint) {
+fn Planner.start_group(
+  edit self,
+  rules: [FlatRule],
+  take footprint: Footprint,
+  take key: MergeKey,
+) {
   proved require @group_of.size < rules.size and @is_sound(rules)
   proved require describes(footprint, rules[@group_of.size])
+  proved require has_key(rules[@group_of.size], key)
 
   claim @group_of.size == old @group_of.size + 1 and @is_sound(rules)
 
   at = @group_of.size
-  if rules[at].is_portable() {
-    @latest_groups[(rules[at].conditions, rules[at].body)] = @groups.size
-  }
-
+  @latest_groups.put(key, @groups.size)
   @last_places.record(footprint, at)
   @group_of.push(@groups.size)
-  @groups.push(Group { place: at, footprint, list_size: list_size(rules[at]) })
+  var list = SelectorList {}
+  list.add(rules[at])
+  @groups.push(Group { place: at, footprint, list })
 }
 
 // Adds the next rule to a group, which then stands at `place`.
@@ -249,7 +288,7 @@ fn Planner.join(edit self, rules: [FlatRule], footprint: Footprint, index: Size,
 
   edit group = @groups[index]
   group.place = place
-  group.list_size = group.list_size_with(rules[@group_of.size])
+  group.list.add(rules[@group_of.size])
   group.footprint.add_specificities(footprint.specificities)
   @last_places.record(group.footprint, place)
   @group_of.push(index)

@@ -15,13 +15,14 @@ const selector_pool: List<FlatSelector> = [
   padded("#b", 2048),
   padded("#c", 8192),
   padded(":-odd", 1023),
+  padded(":-odder", 4095),
 ]
 
 fn padded(start: Str, size: Int) -> FlatSelector {
   FlatSelector {
     text: start.pad_end(size, 'x'),
     specificity: Specificity { ids: start.count("#") },
-    is_portable: start != ":-odd",
+    is_portable: not start.starts_with(":-"),
   }
 }
 

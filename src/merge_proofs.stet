@@ -3,7 +3,7 @@
 part of merge
 
 spec fn can_be_one_rule(a: FlatRule, b: FlatRule) -> Bool {
-  has_same_block(a, b) and is_portable(a) and is_portable(b)
+  has_same_block(a, b) and can_share_a_list(a, b)
 }
 
 // Each rule stays where it is or joins one like it that does, and no two rules that could compete
@@ -85,7 +85,7 @@ spec fn Planner.is_sound(self, rules: [FlatRule]) -> Bool {
       @place_of(at) == at or can_be_one_rule(rules[at], rules[@place_of(at)])
     })
     and (every key, index in @latest_groups {
-      index < @groups.size and is_open_to(rules[@groups[index].place], key.0, key.1)
+      index < @groups.size and has_key(rules[@groups[index].place], key)
     })
     and every later in 0..@group_of.size {
       every earlier in 0..later {
@@ -94,8 +94,11 @@ spec fn Planner.is_sound(self, rules: [FlatRule]) -> Bool {
     }
 }
 
-spec fn is_open_to(rule: FlatRule, conditions: [Text], body: [Declaration]) -> Bool {
-  rule.conditions == conditions and rule.body == body and is_portable(rule)
+spec fn has_key(rule: FlatRule, key: MergeKey) -> Bool {
+  rule.conditions == key.conditions and rule.body == key.body and match key.selectors {
+    none => is_portable(rule)
+    some(list) => not is_portable(rule) and are_same_selectors(rule.selectors, list)
+  }
 }
 
 // The next rule can move up to a group, or the group can move down to it, passing no competitor.

@@ -1,8 +1,8 @@
 // Tells which selectors every browser accepts.
 //
 // A browser drops a whole rule if it doesn't know one of its selectors. So a rule with any other
-// selector, such as `::-moz-placeholder`, is never merged. The names here have been in Chrome,
-// Firefox and Safari since 2022.
+// selector, such as `::-moz-placeholder`, only merges with one that has the same list. The names
+// here have been in Chrome, Firefox and Safari since 2022.
 
 import ./selectors { Part, Pseudo, Selector }
 

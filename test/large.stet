@@ -87,6 +87,7 @@ fn main() {
   check_conditions()
   check_animations()
   check_joins()
+  check_resets()
 }
 
 fn check_conditions() {
@@ -150,4 +151,27 @@ fn check_joins() {
 
   blocked = library(at => [rule(":root", [set("all", at)]), rule(".a", [set("all", -1 - at)])])
   check("every join is blocked", blocked, 2 * size)
+}
+
+data WrongSheet { shape: Text }
+
+// Compiles a library whose components all have one rule, and checks that it's written just once.
+fn check_reset(shape: Str, item: Item, expected: Str) {
+  components = library(_ => [item])
+  check(shape, components, 1)
+  if compile(components).css != expected { fail WrongSheet { shape } }
+}
+
+fn check_resets() {
+  sizing = rule("*, *::before, *::after", [set("box-sizing", "border-box")])
+  check_reset("a shared reset", sizing, `*,*::before,*::after{box-sizing:border-box}`)
+
+  border = rule("button::-moz-focus-inner", [set("border", 0)])
+  check_reset("a reset for one browser", border, `button::-moz-focus-inner{border:0}`)
+
+  thumbs = library(_ => [rule(".a::-moz-range-thumb", [set("top", 0)])])
+  check("one body for lists that can't merge", thumbs, size)
+
+  reverting = library(at => [rule(":root", [set("--x{at}", "var(--y, revert-rule)")])])
+  check("every rule for :root reverts", reverting, size)
 }

@@ -64,7 +64,7 @@ test "a selector that has joined a group counts when the group moves, and where 
   expect later == `[c],b{top:2px}#b{top:1px}a,#d{top:0}i{top:2px}`
 }
 
-test "a selector that some browser would drop isn't merged, nor is its list split" {
+test "a selector that some browser would drop isn't merged with others, nor is its list split" {
   expect is_left_alone([
     "::-moz-placeholder top:0",
     "::placeholder top:0",

@@ -117,8 +117,8 @@ test "text that only looks like a class is left alone" {
   sheet = sheet_of([rule(written, [top])])
   expect_names(sheet, [])
 
-  // The two components' rules merge, unless the selector is unknown, and then they're joined.
-  expect sheet.css == written + if written == ":unknown(.a)" { `{top:0;top:0}` } else { `{top:0}` }
+  // The two components' rules merge.
+  expect sheet.css == written + `{top:0}`
 }
 
 type Wrapper = rule | mixin | screen | print
