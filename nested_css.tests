@@ -1,4 +1,4 @@
-fn css_of(take items: List<Item>) -> Text { compile([Component { name: "c", items }]).css }
+import ./tests/helpers { css_of, refusal_of, sheet_of }
 
 const red = set("color", hex(0xff0000))
 const blue = set("color", hex(0x0000ff))
@@ -34,7 +34,7 @@ test "nested media conditions are combined, and neighbors share a block" {
 
 test "rules that can never apply are left out, but they're still checked and named" {
   never_shown = media("screen", [media("print", [rule(".a", [red])])])
-  sheet = compile([Component { name: "c", items: [never_shown] }])
+  sheet = sheet_of([never_shown])
   expect sheet.css == "" and sheet.class_name("c", "a") == "c__a"
   expect css_of([media("not all", [rule("a,", [])])]) fails Problem { subject: :selector, .. }
 }
@@ -64,7 +64,7 @@ test "the name map has every local class once, even one with no declarations" {
     rule(`.\74 ab`, [rule("&-bar", []), rule(`.w\/2`, [])]),
   ]
 
-  sheet = compile([Component { name: "c", items }])
+  sheet = sheet_of(items)
   expect sheet.names.values() == ["c__tab", "c__off", "c__tab-bar", "c__w/2"]
   expect sheet.class_name("c", "icon") is none and sheet.class_name("no such", "tab") is none
 }
@@ -87,7 +87,7 @@ test "a local class can't hold white space, which would make it two classes on t
 }
 
 test "classes that a browser reads as one have one entry in the map" {
-  sheet = compile([Component { name: "c", items: [rule(".x\\\u{0}, .x\\0, .x\u{fffd}", [])] }])
+  sheet = sheet_of([rule(".x\\\u{0}, .x\\0, .x\u{fffd}", [])])
   expect sheet.names.values() == ["c__x\u{fffd}"]
 }
 
@@ -112,8 +112,7 @@ test "a mistake is refused, with what it's in" {
     ..,
   }
 
-  message = css_of([rule("a[href", [])]) catch e { "{e}" }
-  expect message
+  expect refusal_of([rule("a[href", [])])
     == "in the component c, the selector `a[href` is refused: expected `]`, but found the end"
 }
 

@@ -27,12 +27,13 @@ test "a color reads back as a browser would read it" (color: Color) {
   expect channels == [color.red, color.green, color.blue, color.alpha]
 }
 
-fn css_of(value: any Value) -> Text { value.css() }
+fn css_of_value(value: any Value) -> Text { value.css() }
 
 test "texts, numbers and lists are values too" {
-  expect css_of("flex") == "flex" and css_of("{px(1)} solid {hex(0)}") == "1px solid #000"
-  expect css_of(-3) == "-3" and css_of(1.5) == "1.5"
-  expect css_of([px(4), em(1)]) == "4px 1em" and css_of([1, 2].list()) == "1 2"
+  expect css_of_value("flex") == "flex"
+    and css_of_value("{px(1)} solid {hex(0)}") == "1px solid #000"
+  expect css_of_value(-3) == "-3" and css_of_value(1.5) == "1.5"
+  expect css_of_value([px(4), em(1)]) == "4px 1em" and css_of_value([1, 2].list()) == "1 2"
 }
 
 test "strings and addresses are escaped" {

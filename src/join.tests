@@ -1,7 +1,8 @@
 // Compares joining with a slow model, which moves one rule at a time and looks at all that it
 // passes.
 
-import random { Rng }
+import random
+import ../tests/helpers { pick }
 import ./flat { Declaration }
 import ./specificity { Specificity }
 
@@ -9,8 +10,6 @@ import ./specificity { Specificity }
 const lists: List<Text> = ["a", "a", "b", "#c", "#c", "a #c", "#c a", ":odd"]
 const blocks: List<Text> = ["", "", "", "", "print", "print wide"]
 const properties: List<Text> = ["top", "left", "inset", "color", "--x", "--y", "--z", "unknown"]
-
-fn pick(edit rng: Rng, choices: [Text]) -> Text { choices[rng.below(choices.size)] }
 
 fn selector_of(text: Str) -> FlatSelector {
   specificity = match text {

@@ -1,7 +1,7 @@
 // Compares merging with a slow model, which moves one rule at a time and measures the list of
 // selectors that it would write.
 
-import random { Rng }
+import random
 import ./specificity { Specificity }
 
 // There are few selectors, so they often repeat. With its comma, each takes 1, 2, 4 or 8 KB, or a

@@ -1,15 +1,10 @@
 // Checks how animations are written, listed and refused.
 
 import nested_css {
-  Component, Item, Problem, Sheet, compile, container, frame, keyframes, media, mixin, percent,
-  rule, set, set_important, supports,
+  Component, Item, compile, container, frame, keyframes, media, mixin, percent, rule, set,
+  set_important, supports,
 }
-
-fn sheet_of(take items: List<Item>) -> Sheet { compile([Component { name: "c", items }]) }
-
-fn css_of(take items: List<Item>) -> Text { sheet_of(items).css }
-
-const top = set("top", 0)
+import ./helpers { css_of, refusal_of, sheet_of, top }
 
 test "frames keep their order, are never merged, and may use mixins" {
   shake = keyframes("shake", [
@@ -139,21 +134,18 @@ test "a name in a condition isn't replaced" {
     == `@supports (animation:a){@container a style(animation-name:a){p{top:0}}}@keyframes c__a{}`
 }
 
-// Returns the message that the items are refused with, up to its reason.
-fn refusal(take items: List<Item>) -> Text {
-  message = css_of(items) catch e { "{e}" }
-  message.cut_text(" is refused: ").0
-}
+// Returns the part of a refusal's message that says what was refused.
+fn what_is_refused(take items: List<Item>) -> Text { refusal_of(items).cut_text(" is refused: ").0 }
 
 test "a bad name or offset is refused, even where it can't apply" {
   queries = each("all", "not all")
   for name in ["Linear", "a b"] {
-    expect refusal([media(queries, [keyframes(name, [])])])
+    expect what_is_refused([media(queries, [keyframes(name, [])])])
       == "in the component c, the animation `{name}`"
   }
 
   for offset in ["101%", "50"] {
-    expect refusal([media(queries, [keyframes("a", [frame(offset, [top])])])])
+    expect what_is_refused([media(queries, [keyframes("a", [frame(offset, [top])])])])
       == "in the component c, the offset `{offset}`"
   }
 }
@@ -171,7 +163,8 @@ test "a frame holds only plain declarations, even through a mixin" {
   )
 
   animation = keyframes("a", [frame("to", [top, each(item, mixin([item]))])])
-  expect refusal([each(animation, rule("p", [animation]))]) == "in the component c, the {named}"
+  expect what_is_refused([each(animation, rule("p", [animation]))])
+    == "in the component c, the {named}"
 }
 
 test "an animation is refused anywhere inside a container query" {
@@ -183,7 +176,7 @@ test "an animation is refused anywhere inside a container query" {
     media("not all", [animation]),
     supports("(a)", [animation]),
   )
-  expect refusal([container("(min-width: 1px)", [inner])])
+  expect what_is_refused([container("(min-width: 1px)", [inner])])
     == "in the component c, the animation `a`"
   expect css_of([container("(min-width: 1px)", []), animation]) == `@keyframes c__a{}`
 }

@@ -9,6 +9,7 @@ import ../src/flat { FlatSheet }
 import ../src/flatten
 import ../src/join
 import ../src/merge
+import ./helpers { css_of, pick, top }
 
 // The vocabulary is small, so that bodies are often equal and selectors often tie.
 const top_selectors: List<Text> = [".a", ".b", "#x", "p", ".a,#y", "i,.b:hover", ".a,.b:-odd"]
@@ -31,8 +32,6 @@ table sets(property: Str, longhand: Str) -> Bool {
   "all"    | _                             => true
   _        | _                             => property == longhand
 }
-
-fn pick(edit rng: Rng, choices: [Text]) -> Text { choices[rng.below(choices.size)] }
 
 fn random_condition(edit rng: Rng, take items: List<Item>) -> Item {
   match rng.below(3) {
@@ -290,12 +289,12 @@ test "a declaration inside any three conditions applies just where all of them h
     is_card_wide: has[4],
   }
 
-  nested = in_each_condition(set("top", 0)).flat_map(in_each_condition).flat_map(in_each_condition)
+  nested = in_each_condition(top).flat_map(in_each_condition).flat_map(in_each_condition)
   items = List.filled_by(nested.size, at => rule("#a{at}", [nested[at]]))
   var source = List<Entry>()
   browser.read_source(edit source, items, "c", [""])
 
-  sheet = browser.read_sheet(compile([Component { name: "c", items }]).css)
+  sheet = browser.read_sheet(css_of(items))
   expect sheet.map(entry => entry.selector).sorted() == source.map(entry => entry.selector).sorted()
 }
 

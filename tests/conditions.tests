@@ -1,10 +1,7 @@
 // Checks how conditions of different kinds are written around rules, and when those are merged.
 
 import nested_css { Component, Item, Problem, compile, container, media, rule, set, supports }
-
-fn css_of(take items: List<Item>) -> Text { compile([Component { name: "c", items }]).css }
-
-const top = set("top", 0)
+import ./helpers { css_of, refusal_of, sheet_of, top }
 
 test "media conditions go outside one block for all the feature tests" {
   inner = media("screen", [supports("not (float: left)", [top])])
@@ -28,13 +25,13 @@ test "rules merge only under the same feature tests" {
 }
 
 test "a class in a feature test is neither renamed nor listed" {
-  sheet = compile([Component { name: "c", items: [supports("selector(.a)", [rule(".b", [top])])] }])
+  sheet = sheet_of([supports("selector(.a)", [rule(".b", [top])])])
   expect sheet.css == `@supports selector(.a){.c__b{top:0}}` and sheet.names.values() == ["c__b"]
 }
 
 test "an unreadable feature test is refused, even where it can't apply" {
   written = each("display: grid", "(a: b) and (c: d) or (e: f)")
-  message = css_of([media(each("all", "not all"), [supports(written, [])])]) catch e { "{e}" }
+  message = refusal_of([media(each("all", "not all"), [supports(written, [])])])
   expect message.starts_with("in the component c, the feature test `{written}` is refused")
   expect css_of([supports("(gap: 0)", [top])]) fails Problem { subject: :property, .. }
 }
@@ -78,15 +75,13 @@ test "a style query asks for a value as the sheet sets it" {
 }
 
 test "an unreadable container query is refused" {
-  message = css_of([container("card (min-width: 1px", [])]) catch e { "{e}" }
-  expect message
+  expect refusal_of([container("card (min-width: 1px", [])])
     == "in the component c, the container query `card (min-width: 1px` is refused: "
       + "expected `)`, but found the end"
 }
 
 test "a container's name with no space after it is refused" {
-  message = css_of([container("card(min-width: 30em)", [rule(".a", [top])])]) catch e { "{e}" }
-  expect message
+  expect refusal_of([container("card(min-width: 30em)", [rule(".a", [top])])])
     == "in the component c, the container query `card(min-width: 30em)` is refused: "
       + "a container's name needs a space after it"
 }

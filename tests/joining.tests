@@ -4,9 +4,8 @@ import nested_css {
   Component, Item, compile, container, frame, keyframes, media, mixin, rule, set, set_important,
   supports,
 }
-import ./sheets { css_of, is_left_alone, items_of, merged }
+import ./helpers { css_of, css_of_rules, is_left_alone, items_of, top }
 
-const top = set("top", 0)
 const left = set("left", 0)
 const red = set("color", "red")
 
@@ -26,7 +25,7 @@ test "joined declarations keep their order, and repeats are kept" {
   second = rule(".a", [set("height", "100dvh"), set_important("color", "red")])
   expect css_of([rule(".a", [set("height", "100vh")]), second])
     == `.c__a{height:100vh;height:100dvh;color:red!important}`
-  expect merged(["a top:0", "a top:0 left:0"]) == `a{top:0;top:0;left:0}`
+  expect css_of_rules(["a top:0", "a top:0 left:0"]) == `a{top:0;top:0;left:0}`
 }
 
 test "rules are joined inside their conditions, and a block that's left empty isn't written" {
@@ -57,11 +56,11 @@ test "rules are joined across components, by the selectors that are emitted" {
   sheet = compile([a, b])
   expect sheet.css == `body{margin:0;color:red}.a__x{top:0}.b__x{left:0}`
   expect sheet.names.values() == ["a__x", "b__x"]
-  expect merged([".a top:0", ":global(.c__a) left:0"]) == `.c__a{top:0;left:0}`
+  expect css_of_rules([".a top:0", ":global(.c__a) left:0"]) == `.c__a{top:0;left:0}`
 }
 
 test "equal bodies merge first, and lists that only overlap or are in another order stay apart" {
-  css = merged([
+  css = css_of_rules([
     ".a overflow:hidden",
     ".b overflow:hidden",
     ".a top:0",
@@ -88,7 +87,7 @@ test "a join passes no declaration that could set the same property at equal spe
   rival = each("b", "#b,b", ":-webkit-any(#b)")
   between = each("margin-top", "margin", "margin-inline", "all", "some-new-shorthand")
   expect is_left_alone(["a margin-top:0", "{rival} {between}:unset", "a margin-top:1px"])
-  expect merged(["a top:0", "#b top:1px", "a top:2px"]) == `a{top:0;top:2px}#b{top:1px}`
+  expect css_of_rules(["a top:0", "#b top:1px", "a top:2px"]) == `a{top:0;top:2px}#b{top:1px}`
 }
 
 test "nor does it pass the selector's own declaration under a condition" {
@@ -97,32 +96,34 @@ test "nor does it pass the selector's own declaration under a condition" {
 }
 
 test "a rule that has to stay apart can still be joined by later ones" {
-  expect merged(["a top:0", "b top:1px", "a top:2px", "i color:red", "a left:0"])
+  expect css_of_rules(["a top:0", "b top:1px", "a top:2px", "i color:red", "a left:0"])
     == `a{top:0}b{top:1px}a{top:2px;left:0}i{color:red}`
 }
 
 test "a declaration that has moved up counts where it lands" {
-  expect merged(["a top:0", "b color:red", "a left:0", "b left:1px"])
+  expect css_of_rules(["a top:0", "b color:red", "a left:0", "b left:1px"])
     == `a{top:0;left:0}b{color:red;left:1px}`
-  expect merged(["b top:0", "a top:1px", "a left:0", "b left:1px"])
+  expect css_of_rules(["b top:0", "a top:1px", "a left:0", "b left:1px"])
     == `b{top:0}a{top:1px;left:0}b{left:1px}`
 }
 
 test "if the later rule can't move up, the earlier one may move down" {
-  expect merged(["a color:red", "b top:1px", "a top:0"]) == `b{top:1px}a{color:red;top:0}`
+  expect css_of_rules(["a color:red", "b top:1px", "a top:0"]) == `b{top:1px}a{color:red;top:0}`
   expect css_of([rule("a", [red, media("print", [set("top", "1px")]), top])])
     == `@media print{a{top:1px}}a{color:red;top:0}`
-  expect merged(["a color:red", "b top:1px", "a top:0", "i left:1px", "a left:0"])
+  expect css_of_rules(["a color:red", "b top:1px", "a top:0", "i left:1px", "a left:0"])
     == `b{top:1px}i{left:1px}a{color:red;top:0;left:0}`
 }
 
 test "every declaration of a joined rule counts when it moves down" {
-  expect merged(["a color:red", "a left:0", "b left:1px top:1px", "a top:0"])
+  expect css_of_rules(["a color:red", "a left:0", "b left:1px top:1px", "a top:0"])
     == `a{color:red;left:0}b{left:1px;top:1px}a{top:0}`
 }
 
 test "a declaration that has moved down counts where it lands" {
-  css = merged(["b top:0", "a top:1px", "i left:0", "b left:1px", "p color:red", "a color:blue"])
+  css = css_of_rules([
+    "b top:0", "a top:1px", "i left:0", "b left:1px", "p color:red", "a color:blue",
+  ])
   expect css == `i{left:0}b{top:0;left:1px}p{color:red}a{top:1px;color:blue}`
 }
 
@@ -131,26 +132,28 @@ test "two rules that can't reach each other aren't joined between them" {
 }
 
 test "bodies that joining makes equal are merged, and one round of that is all" {
-  expect merged([".a top:0", ".a color:red", ".b top:0 color:red"])
+  expect css_of_rules([".a top:0", ".a color:red", ".b top:0 color:red"])
     == `.c__a,.c__b{top:0;color:red}`
-  expect merged(["a top:0", "a left:0", "b top:0 left:0", "a,b color:red"])
+  expect css_of_rules(["a top:0", "a left:0", "b top:0 left:0", "a,b color:red"])
     == `a,b{top:0;left:0}a,b{color:red}`
 }
 
 test "they're merged only on the usual terms" {
-  expect merged(["a top:0", "a left:0", "i left:1px", "b top:0 left:0"])
+  expect css_of_rules(["a top:0", "a left:0", "i left:1px", "b top:0 left:0"])
     == `a{top:0;left:0}i{left:1px}b{top:0;left:0}`
-  expect merged([":-odd top:0", ":-odd left:0", "b top:0 left:0"])
+  expect css_of_rules([":-odd top:0", ":-odd left:0", "b top:0 left:0"])
     == `:-odd{top:0;left:0}b{top:0;left:0}`
 
   long = "a".repeat(8191)
-  expect merged(["{long} top:0", "{long} left:0", "b top:0 left:0"])
+  expect css_of_rules(["{long} top:0", "{long} left:0", "b top:0 left:0"])
     == long + `{top:0;left:0}b{top:0;left:0}`
 }
 
 // Once `b` has moved down, a second merge would move `a` down to `#d`.
 test "a sheet with nothing to join is merged only once" {
-  css = merged(["a top:0", "b top:2px", "#c top:1px", "#d top:0", "[e] top:3px", "[f] top:2px"])
+  css = css_of_rules([
+    "a top:0", "b top:2px", "#c top:1px", "#d top:0", "[e] top:3px", "[f] top:2px",
+  ])
   expect css == `a{top:0}#c{top:1px}#d{top:0}[e]{top:3px}b,[f]{top:2px}`
 }
 
@@ -178,13 +181,13 @@ test "a rule that uses `revert-rule` isn't joined with an earlier rule, or a lat
 }
 
 test "other rules may pass it, and it may merge with an equal body" {
-  expect merged([".a color:red", ".a color:revert-rule", ".a top:0"])
+  expect css_of_rules([".a color:red", ".a color:revert-rule", ".a top:0"])
     == `.c__a{color:red;top:0}.c__a{color:revert-rule}`
-  expect merged([".a color:revert-rule", ".b color:revert-rule"])
+  expect css_of_rules([".a color:revert-rule", ".b color:revert-rule"])
     == `.c__a,.c__b{color:revert-rule}`
 }
 
 test "`revert-layer`, and `revert-rule` in a string, keep no rules apart" {
-  expect merged([".a color:red", `.a color:revert-layer content:"revert-rule"`])
+  expect css_of_rules([".a color:red", `.a color:revert-layer content:"revert-rule"`])
     == `.c__a{color:red;color:revert-layer;content:"revert-rule"}`
 }

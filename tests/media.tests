@@ -1,6 +1,7 @@
 // Checks that nested media conditions hold just where all of them do, on every kind of device.
 
-import nested_css { Component, compile, media, rule, set }
+import nested_css { media, rule }
+import ./helpers { css_of, top }
 
 data Device { is_screen: Bool, has_a: Bool, has_b: Bool }
 
@@ -72,8 +73,7 @@ test "a rule inside two media conditions applies just where both hold" {
 
   for (outer, outer_holds) in device.forms() {
     for (inner, inner_holds) in device.forms() {
-      nested = media(outer, [rule("p", [media(inner, [set("top", 0)])])])
-      css = compile([Component { name: "c", items: [nested] }]).css
+      css = css_of([media(outer, [rule("p", [media(inner, [top])])])])
       expect (outer, inner, device.applies(css)) == (outer, inner, outer_holds and inner_holds)
     }
   }

@@ -1,8 +1,10 @@
+// Checks which rules with equal bodies are written as one, and where.
+
 import nested_css { Component, Item, compile, media, rule, set, set_important }
-import ./sheets { css_of, is_left_alone, items_of, merged }
+import ./helpers { css_of, css_of_rules, is_left_alone, items_of }
 
 test "rules with equal bodies are merged, and a selector isn't repeated" {
-  expect merged(["a top:0", "b,a TOP:0", "i top:0"]) == `a,b,i{top:0}`
+  expect css_of_rules(["a top:0", "b,a TOP:0", "i top:0"]) == `a,b,i{top:0}`
 }
 
 test "bodies are equal only if their order and importance are" {
@@ -12,13 +14,13 @@ test "bodies are equal only if their order and importance are" {
 }
 
 test "a rule moves up past other properties, and past other specificities" {
-  expect merged(["a top:0", "b left:0", "i top:0"]) == `a,i{top:0}b{left:0}`
-  expect merged(["a top:0", "#b top:1px", "i top:0"]) == `a,i{top:0}#b{top:1px}`
-  expect merged(["a --x:0", "b --y:0", "i --x:0"]) == `a,i{--x:0}b{--y:0}`
+  expect css_of_rules(["a top:0", "b left:0", "i top:0"]) == `a,i{top:0}b{left:0}`
+  expect css_of_rules(["a top:0", "#b top:1px", "i top:0"]) == `a,i{top:0}#b{top:1px}`
+  expect css_of_rules(["a --x:0", "b --y:0", "i --x:0"]) == `a,i{--x:0}b{--y:0}`
 }
 
 test "if it can't move up, the earlier rules may move down" {
-  css = merged(["a top:0", "b top:0", "#c top:1px", "#d top:0"])
+  css = css_of_rules(["a top:0", "b top:0", "#c top:1px", "#d top:0"])
   expect css == `#c{top:1px}a,b,#d{top:0}`
 }
 
@@ -56,11 +58,11 @@ test "specificity is that of the whole selector, once its parents are filled in"
 }
 
 test "a selector that has joined a group counts when the group moves, and where it lands" {
-  css = merged(["a top:0", "#b top:0", "#c top:1px", "#d top:0"])
+  css = css_of_rules(["a top:0", "#b top:0", "#c top:1px", "#d top:0"])
   expect css == `a,#b{top:0}#c{top:1px}#d{top:0}`
 
   // Once `a` has moved down, `i` may not pass it on its way up to `[c]`.
-  later = merged(["[c],b top:2px", "a top:0", "#b top:1px", "#d top:0", "i top:2px"])
+  later = css_of_rules(["[c],b top:2px", "a top:0", "#b top:1px", "#d top:0", "i top:2px"])
   expect later == `[c],b{top:2px}#b{top:1px}a,#d{top:0}i{top:2px}`
 }
 
@@ -70,7 +72,7 @@ test "a selector that some browser would drop isn't merged with others, nor is i
     "::placeholder top:0",
     "a,:-ms-input-placeholder top:0",
   ])
-  expect merged(["a top:0", "::-moz-selection:hover top:0", "b top:0"])
+  expect css_of_rules(["a top:0", "::-moz-selection:hover top:0", "b top:0"])
     == `a,b{top:0}::-moz-selection:hover{top:0}`
 }
 
@@ -126,8 +128,8 @@ test "no merge, up or down, gives a rule over 8,192 bytes of selectors" (picks: 
 
 test "rules are merged right up to that size, and then start another" {
   first = "a".repeat(8188)
-  expect merged(["{first} top:0", "b,i top:0"]) == first + `,b,i{top:0}`
-  expect merged(["{first} top:0", "b top:0", "em top:0", "p top:0"])
+  expect css_of_rules(["{first} top:0", "b,i top:0"]) == first + `,b,i{top:0}`
+  expect css_of_rules(["{first} top:0", "b top:0", "em top:0", "p top:0"])
     == first + `,b{top:0}em,p{top:0}`
 }
 
@@ -152,7 +154,7 @@ test "so does one whose selector only some browsers know" {
 
 test "such a selector merges with itself on the usual terms, and with no other" {
   (a, b) = (".a::-moz-range-thumb", ".b::-moz-range-thumb")
-  expect merged(["{a} top:0", "{a} top:0", "{b} top:0"])
+  expect css_of_rules(["{a} top:0", "{a} top:0", "{b} top:0"])
     == `.c__a::-moz-range-thumb{top:0}.c__b::-moz-range-thumb{top:0}`
   expect is_left_alone(["{a} top:0", "{b} top:1px", "{a} top:0"])
 }

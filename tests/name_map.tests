@@ -1,6 +1,7 @@
 // Checks the name map, and the names in the CSS, for each way of writing a class in each place.
 
-import nested_css { Component, Item, Sheet, compile, media, mixin, rule, set }
+import nested_css { Component, Item, Sheet, compile, media, mixin, rule }
+import ./helpers { top }
 
 // A class as it's written in the source, as it is on the page, and as it ends a name in the CSS.
 data Class { written: Text, name: Text, escaped: Text }
@@ -45,7 +46,7 @@ const places: List<Text> = [
 ]
 
 // Compiles the same items as the components `m` and `n`.
-fn sheet_of(take items: List<Item>) -> Sheet {
+fn sheet_of_two(take items: List<Item>) -> Sheet {
   compile([Component { name: "m", items }, Component { name: "n", items }])
 }
 
@@ -68,21 +69,19 @@ fn expect_selectors(sheet: Sheet, selectors: Str) {
   expect Set.of(found.split(',').list()) == Set.of(expected.split(',').list())
 }
 
-const top = set("top", 0)
-
 test "a local class is listed once, under the name in the CSS, wherever it stands" {
   place = each(places)
   sibling = if place.starts_with("::") { "%+&" } else { "&+%" }  // A pseudo-element comes last.
   for first in classes {
     for second in classes {
       inner = rule(sibling.replace("%", ".{second.written}"), [top])
-      expect_names(sheet_of([rule(place.replace("%", ".{first.written}"), [inner])]), [
+      expect_names(sheet_of_two([rule(place.replace("%", ".{first.written}"), [inner])]), [
         first.name,
         second.name,
       ])
     }
 
-    sheet = sheet_of([rule(place.replace("%", ".{first.written}"), [top])])
+    sheet = sheet_of_two([rule(place.replace("%", ".{first.written}"), [top])])
     expect_selectors(sheet, place.replace("%", ".${first.escaped}"))
   }
 }
@@ -91,7 +90,7 @@ test "a global class is neither listed nor renamed, and the next class is local 
   place = each(places.filter(text => not text.starts_with("p,")))
   written = each(place.replace("%", ":global(.g)"), ":global({place.replace("%", ".g")})")
   next = if place.starts_with("::") { ":not(%)" } else { " %" }
-  sheet = sheet_of([rule(written + next.replace("%", ".a"), [top])])
+  sheet = sheet_of_two([rule(written + next.replace("%", ".a"), [top])])
   expect_names(sheet, ["a"])
   expect_selectors(sheet, place.replace("%", ".g") + next.replace("%", ".$a"))
 }
@@ -100,21 +99,21 @@ test "a suffix makes a class of its own, wherever it stands" {
   place = each(places.filter(text => not text.starts_with("p,")))
   for parent in classes {
     nested = rule(place.replace("%", `&\/y`), [top])
-    sheet = sheet_of([rule(".{parent.written}", [rule("&-x", [nested])]), rule(".a-x", [])])
+    sheet = sheet_of_two([rule(".{parent.written}", [rule("&-x", [nested])]), rule(".a-x", [])])
     expect_names(sheet, [parent.name, "{parent.name}-x", "{parent.name}-x/y", "a-x"])
     expect_selectors(sheet, place.replace("p%", "p:is(%)").replace("%", ".${parent.escaped}-x\\/y"))
   }
 }
 
 test "a suffix is local just where its parent is" {
-  sheet = sheet_of([rule(".a, :global(.g), #b, p", [rule(each("&-x", ":global(&-x)"), [top])])])
+  sheet = sheet_of_two([rule(".a, :global(.g), #b, p", [rule(each("&-x", ":global(&-x)"), [top])])])
   expect_names(sheet, ["a", "a-x"])
   expect_selectors(sheet, ".$a-x,.g-x,#b-x,p-x")
 }
 
 test "text that only looks like a class is left alone" {
   written = each(`[class=".a"]`, "[class~=a]", `#b\.a`, `p\.a`, ":unknown(.a)")
-  sheet = sheet_of([rule(written, [top])])
+  sheet = sheet_of_two([rule(written, [top])])
   expect_names(sheet, [])
 
   // The two components' rules merge.
@@ -138,5 +137,5 @@ test "a class is listed whatever it's nested in" (levels: List<(Wrapper, u8)>) {
     ]
   }
 
-  expect_names(sheet_of(items), names)
+  expect_names(sheet_of_two(items), names)
 }

@@ -1,7 +1,8 @@
 // Puts each kind of parent in each place for an `&`, and checks that no rule is silently lost. The
 // judge is a model of what browsers allow in a selector, which shares no code with the package.
 
-import nested_css { Component, Item, Problem, compile, rule, set }
+import nested_css { Item, Problem, rule }
+import ./helpers { css_of, refusal_of, top }
 
 const element_starts: List<Text> = ["::", ":before", ":after", ":first-line", ":first-letter"]
 
@@ -59,12 +60,10 @@ const places: List<(Text, Text)> = [
   ("::slotted(p&)", "::slotted(p:is(%))"),
 ]
 
-const top = set("top", 0)
-
 // Returns the selectors of the one rule, or none if it's refused.
 fn selectors_of(item: Item) -> Text? {
-  sheet = compile([Component { name: "c", items: [item] }]) catch _ { return none }
-  sheet.css.trim_suffix(`{top:0}`)
+  css = css_of([item]) catch _ { return none }
+  css.trim_suffix(`{top:0}`)
 }
 
 test "a selector is accepted just if a browser can use it, whether it's nested or spelled out" {
@@ -106,14 +105,14 @@ test "whatever adds parentheses, they nest 256 deep in the sheet and no deeper" 
 fn css_of_nest(levels: [Str]) -> Text {
   var item = top
   for _, level in reverse levels { item = rule(level, [item]) }
-  compile([Component { name: "c", items: [item] }]).css
+  css_of([item])
 }
 
 test "nesting under a pseudo-element is refused where a browser would drop the rule" {
   (parent, nested) =
     each((".a, .a::before", "span"), (".a::before", "&.on"), (".a:after", "& + .b"))
 
-  message = css_of_nest([parent, nested]) catch e { "{e}" }
+  message = refusal_of([rule(parent, [rule(nested, [top])])])
   expect message.starts_with("in the component c, the selector `{nested}` is refused")
   expect css_of_nest([".a::part(x)[open]"]) fails Problem { text: ".a::part(x)[open]", .. }
 }
@@ -154,7 +153,7 @@ test "a pseudo-element is known by its name, however that's spelled, and so is a
 
 test "a combinator can't get into `:host()` or `::slotted()` through `:is()` and the like" {
   nested = each("::slotted(p&)", ":host(:where(&))", ".x, :host-context(:not(&))")
-  message = css_of_nest([".a .b", nested]) catch e { "{e}" }
+  message = refusal_of([rule(".a .b", [rule(nested, [top])])])
   expect message.starts_with("in the component c, the selector `{nested}` is refused")
   expect css_of_nest(["::slotted(:is(:not(.a > .b)))"]) fails Problem { subject: :selector, .. }
 }

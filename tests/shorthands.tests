@@ -3,9 +3,10 @@
 // This one is written the other way round, from each longhand to what can set it, and with no
 // entry that leads to another. Keep it by hand: one made from the first would share its mistakes.
 
-import nested_css { Component, Item, compile, rule, set }
+import nested_css { Item, rule, set }
 import ../src/properties
 import ../src/property_table
+import ./helpers { css_of }
 
 // Each longhand before a `<` can be set by each property after it. Brackets give choices, so
 // `a[,-b]` is `a` and `a-b`. A `*` is any logical side or axis.
@@ -135,7 +136,7 @@ fn is_passed(moving: Str, between: Str) -> Bool {
     rule("i", [set(moving, "inherit")]),
   ]
 
-  compile([Component { name: "c", items }]).css.contains("a,i")
+  css_of(items).contains("a,i")
 }
 
 test "no shorthand passes one of its longhands, or is passed by it" {

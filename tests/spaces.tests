@@ -1,7 +1,8 @@
 // Checks that dropping spaces never changes what a browser reads. It goes by the tokens of CSS 2.1,
 // where more can run together than in later levels.
 
-import nested_css { Component, compile, rule, set }
+import nested_css { rule, set }
+import ./helpers { css_of, top }
 
 fn is_in_name(byte: u8) -> Bool { byte.is_letter() or byte is '0'..='9' | '-' | '\\' }
 
@@ -24,17 +25,13 @@ fn tokens(selector: Str) -> List<Text> {
   found
 }
 
-fn css_of(selector: Str, value: Str) -> Text {
-  compile([Component { name: "c", items: [rule(selector, [set("top", value)])] }]).css
-}
-
 test "a name never runs into the combinator after it" {
   sigil = each("", ".", "#", ":")
   name = each("u", "a", "menu", "-u", "u-", "--", "a--")
   for combinator in [">", "+", "~"] {
     for next in ["a", "DIV", "p", "-a", "--", "*", "#a"] {
       selector = "{sigil}{name} {combinator} {next} {combinator} U {combinator} {next}"
-      expect tokens(css_of(":global({selector})", "0").cut('{').0) == tokens(selector)
+      expect tokens(css_of([rule(":global({selector})", [top])]).cut('{').0) == tokens(selector)
     }
   }
 }
@@ -42,5 +39,5 @@ test "a name never runs into the combinator after it" {
 test "a fallback that has something in it never becomes empty" {
   fallback = each(" ", "\n", "\t ", " a ", " var(--y, ) ", " f( var( --y , ) )")
   value = each("%", "a % b", "f( % , % )").replace("%", "var(--x,{fallback})")
-  expect not css_of("a", value).contains(",)")
+  expect not css_of([rule("a", [set("top", value)])]).contains(",)")
 }

@@ -1,9 +1,8 @@
 // Checks that no text which is accepted can reach beyond its place in the sheet. The judge is a
 // model of a browser's tokenizer, which shares no code with the package.
 
-import nested_css {
-  Component, Item, compile, container, frame, keyframes, media, quoted, rule, set, supports, url,
-}
+import nested_css { Item, container, frame, keyframes, media, quoted, rule, set, supports, url }
+import ./helpers { css_of }
 
 fn is_newline(byte: u8?) -> Bool { byte is some('\n' | '\r' | 0x0c) }
 
@@ -145,7 +144,7 @@ fn sheet_with(text: Str, place: Place) -> Text? {
     keyframes(animation_name, [frame(offsets, [set("top", frame_value)]), frame("to", [])]),
   ]
 
-  compile([Component { name: "c", items }]).css catch _ { return none }
+  css_of(items) catch _ { return none }
 }
 
 const whole_outline = `{{{{;}}}}{}{{}{}}`
