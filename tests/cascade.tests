@@ -1,122 +1,19 @@
 // Compiles random components, and checks that a model of a browser can't tell the sheet from the
 // source. The model works on text, and shares no code with the package.
 
-import nested_css {
-  Component, Item, compile, container, media, mixin, rule, set, set_important, supports,
-}
-import random { Rng }
-import ../src/flat { FlatSheet }
-import ../src/flatten
-import ../src/join
-import ../src/merge
-import ./helpers { css_of, pick, top }
+import nested_css { Item, compile, rule }
+import ./browser { Browser }
+import ./generator { in_each_condition, random_components }
+import ./helpers { css_of, top }
 
-// The vocabulary is small, so that bodies are often equal and selectors often tie.
-const top_selectors: List<Text> = [".a", ".b", "#x", "p", ".a,#y", "i,.b:hover", ".a,.b:-odd"]
-const nested_selectors: List<Text> = ["&", "&:hover", "& p", "&.b,& i", ".a &"]
-
-const properties: List<Text> = [
-  "margin-top", "margin-top", "margin-top", "margin", "margin", "margin-left", "color", "--x",
-  "all",
-]
-
-const values: List<Text> = ["0", "0", "0", "0", "1", "1", "1", "1", "revert-rule"]
+// All that the random components can set.
 const longhands: List<Text> = ["margin-top", "margin-left", "color", "--x"]
-const queries: List<Text> = ["screen", "(hover)", "print,(hover)", "not screen and (hover)"]
-const feature_tests: List<Text> = ["(gap: 0)", "not (gap: 0)", "(gap: 0) or (top: 0)"]
-const container_queries: List<Text> = ["(width > 1px)", "card (width > 1px)", "not (width > 1px)"]
 
 table sets(property: Str, longhand: Str) -> Bool {
   "margin" | "margin-top" or "margin-left" => true
   "all"    | "--x"                         => false
   "all"    | _                             => true
   _        | _                             => property == longhand
-}
-
-fn random_condition(edit rng: Rng, take items: List<Item>) -> Item {
-  match rng.below(3) {
-    0 => media(pick(edit rng, queries), items)
-    1 => supports(pick(edit rng, feature_tests), items)
-    else => container(pick(edit rng, container_queries), items)
-  }
-}
-
-fn random_items(edit rng: Rng, count: Int, depth: Int, is_in_rule: Bool) -> List<Item> {
-  List.filled_by(count, _ => {
-    kind = rng.below(12)
-    size = 1 + rng.below(8) / 7
-    if is_in_rule and (kind < 9 or depth >= 3) {
-      (property, value) = (pick(edit rng, properties), pick(edit rng, values))
-      if rng.below(12) == 0 { set_important(property, value) } else { set(property, value) }
-    } else if kind == 9 {
-      inner = random_items(edit rng, size, depth + 1, is_in_rule)
-      random_condition(edit rng, inner)
-    } else if kind == 10 {
-      mixin(random_items(edit rng, size, depth + 1, is_in_rule))
-    } else {
-      selectors = pick(edit rng, if is_in_rule { nested_selectors } else { top_selectors })
-      rule(selectors, random_items(edit rng, size, depth + 1, true))
-    }
-  })
-}
-
-// The element's nearest container may be wide, and so may the one that's named `card`.
-pub data Browser {
-  is_screen: Bool,
-  can_hover: Bool,
-  knows_odd: Bool,
-  has_gap: Bool,
-  is_wide: Bool,
-  is_card_wide: Bool,
-}
-
-fn Browser.matches(self, list: Str) -> Bool {
-  list.split(',').any(query => {
-    if query.strip_prefix("not ") is some(rest) { return not @matches(rest) }
-    query.split_text(" and ").all(term => match term {
-      "screen" => @is_screen
-      "print" => not @is_screen
-      "(hover)" => @can_hover
-      "(not (hover))" => not @can_hover
-      else => panic("the model doesn't know {term}")
-    })
-  })
-}
-
-// Works out a condition, starting with the innermost parentheses. It knows only what's valid CSS.
-fn Browser.holds(self, condition: Str) -> Bool {
-  if condition.strip_prefix("card ") is some(rest) {
-    return Browser { ..self, is_wide: @is_card_wide }.holds(rest)
-  }
-
-  if condition.find_last('(') is some(start) {
-    (inside, rest) = condition[start + 1..].cut(')')
-    return @holds("{condition[..start]}{@holds(inside)}{rest else panic("it isn't closed")}")
-  }
-
-  if condition is "not true" | "not false" { return condition == "not false" }
-  if condition.contains(" or ") {
-    return condition.split_text(" or ").map(term => @has(term)).has(true)
-  }
-
-  not condition.split_text(" and ").map(term => @has(term)).has(false)
-}
-
-fn Browser.has(self, term: Str) -> Bool {
-  match term.replace(": ", ":") {
-    "true" | "top:0" => true
-    "false" => false
-    "gap:0" => @has_gap
-    "width > 1px" => @is_wide
-    else => panic("the model doesn't know {term}")
-  }
-}
-
-// Whether what's in a block applies, going by the text before its brace.
-pub fn Browser.enters(self, head: Str) -> Bool {
-  if head.strip_prefix("@media ") is some(list) { return @matches(list) }
-  if head.strip_prefix("@container ") is some(query) { return @holds(query) }
-  @holds(head.strip_prefix("@supports ") else panic("the model doesn't know {head}"))
 }
 
 // A declaration that the browser has kept, for one selector. A rule is known by the position of its
@@ -238,11 +135,6 @@ fn winners(entries: [Entry], longhand: Str) -> Map<(Text, Text), Text> {
   found
 }
 
-fn random_components(seed: u64) -> List<Component> {
-  var rng = random.new(seed)
-  ["m", "n"].map(name => Component { name, items: random_items(edit rng, 10, 0, false) })
-}
-
 fn expect_same_styles(seed: u64, browser: Browser) {
   components = random_components(seed)
   var source = List<Entry>()
@@ -271,12 +163,6 @@ test "so do the first sixty sheets, in every run" {
   })
 }
 
-fn in_each_condition(item: Item) -> List<Item> {
-  queries.map(list => media(list, [item]))
-    + feature_tests.map(condition => supports(condition, [item]))
-    + container_queries.map(query => container(query, [item]))
-}
-
 // Random sheets seldom nest their conditions this deep.
 test "a declaration inside any three conditions applies just where all of them hold" {
   has = List.filled_by(5, _ => each(false, true))
@@ -296,85 +182,4 @@ test "a declaration inside any three conditions applies just where all of them h
 
   sheet = browser.read_sheet(css_of(items))
   expect sheet.map(entry => entry.selector).sorted() == source.map(entry => entry.selector).sorted()
-}
-
-fn add_classes(edit found: Set<Text>, items: [Item], component: Str) {
-  for item in items {
-    match item {
-      :declaration(_) | :keyframes(_, _) => {}
-      :mixin(inner) | :media(_, inner) | :supports(_, inner) | :container(_, inner) =>
-        add_classes(edit found, inner, component)
-      :rule(list, inner) => {
-        for class in ["a", "b"] {
-          if list.contains(".{class}") { found.add("{component} {class} {component}__{class}") }
-        }
-
-        add_classes(edit found, inner, component)
-      }
-    }
-  }
-}
-
-test "the name map lists the source's classes, and no others" (seed: u64) {
-  components = random_components(seed)
-  var written = Set<Text>()
-  for component in components { add_classes(edit written, component.items, component.name) }
-
-  listed = compile(components).names.map((class, name) => "{class.component} {class.name} {name}")
-  expect listed.sorted() == written.keys().sorted()
-}
-
-test "the random sheets average at least one merge each" {
-  merges = List.filled_by(50, seed => {
-    rules = flatten.flatten(random_components(u64(seed))).rules
-    rules.size - merge.merge(rules).rules.size
-  })
-
-  expect merges.sum() >= 50
-}
-
-test "they average at least one join each, too" {
-  joins = List.filled_by(50, seed => {
-    rules = merge.merge(flatten.flatten(random_components(u64(seed))).rules).rules
-    rules.size - join.join(rules).size
-  })
-
-  expect joins.sum() >= 50
-}
-
-// Lists each declaration of a sheet with each of its selectors, after the heads of its blocks.
-fn declarations_in(css: Str) -> Set<Text> {
-  var found = Set<Text>(), open = List<Str>()
-  for piece in css.split('}') {
-    parts = piece.split('{').list()
-    [.., selectors, body] = parts else {
-      _ = open.pop()
-      continue
-    }
-
-    open.extend(parts[..parts.size - 2])
-    for selector in selectors.split(',') {
-      for declaration in body.split(';') { found.add("{open} {selector} {declaration}") }
-    }
-  }
-
-  found
-}
-
-fn expect_no_worse_than_unjoined(seed: u64) {
-  components = random_components(seed)
-  rules = merge.merge(flatten.flatten(components).rules).rules
-  unjoined = flat.write(FlatSheet { rules, animations: [] })
-
-  css = compile(components).css
-  expect css.size <= unjoined.size
-  expect declarations_in(css) == declarations_in(unjoined)
-}
-
-test "joining makes no sheet longer, and changes no selector's declarations" (seed: u64) {
-  expect_no_worse_than_unjoined(seed)
-}
-
-test "nor does it in the first hundred sheets, in every run" {
-  expect_no_worse_than_unjoined(u64(each(0..100)))
 }

@@ -4,6 +4,11 @@ import nested_css {
   Component, Item, compile, container, frame, keyframes, media, mixin, rule, set, set_important,
   supports,
 }
+import ../src/flat { FlatSheet }
+import ../src/flatten
+import ../src/join
+import ../src/merge
+import ./generator { random_components }
 import ./helpers { css_of, css_of_rules, is_left_alone, items_of, top }
 
 const left = set("left", 0)
@@ -190,4 +195,50 @@ test "other rules may pass it, and it may merge with an equal body" {
 test "`revert-layer`, and `revert-rule` in a string, keep no rules apart" {
   expect css_of_rules([".a color:red", `.a color:revert-layer content:"revert-rule"`])
     == `.c__a{color:red;color:revert-layer;content:"revert-rule"}`
+}
+
+test "they average at least one join each, too" {
+  joins = List.filled_by(50, seed => {
+    rules = merge.merge(flatten.flatten(random_components(u64(seed))).rules).rules
+    rules.size - join.join(rules).size
+  })
+
+  expect joins.sum() >= 50
+}
+
+// Lists each declaration of a sheet with each of its selectors, after the heads of its blocks.
+fn declarations_in(css: Str) -> Set<Text> {
+  var found = Set<Text>(), open = List<Str>()
+  for piece in css.split('}') {
+    parts = piece.split('{').list()
+    [.., selectors, body] = parts else {
+      _ = open.pop()
+      continue
+    }
+
+    open.extend(parts[..parts.size - 2])
+    for selector in selectors.split(',') {
+      for declaration in body.split(';') { found.add("{open} {selector} {declaration}") }
+    }
+  }
+
+  found
+}
+
+fn expect_no_worse_than_unjoined(seed: u64) {
+  components = random_components(seed)
+  rules = merge.merge(flatten.flatten(components).rules).rules
+  unjoined = flat.write(FlatSheet { rules, animations: [] })
+
+  css = compile(components).css
+  expect css.size <= unjoined.size
+  expect declarations_in(css) == declarations_in(unjoined)
+}
+
+test "joining makes no sheet longer, and changes no selector's declarations" (seed: u64) {
+  expect_no_worse_than_unjoined(seed)
+}
+
+test "nor does it in the first hundred sheets, in every run" {
+  expect_no_worse_than_unjoined(u64(each(0..100)))
 }

@@ -1,6 +1,9 @@
 // Checks which rules with equal bodies are written as one, and where.
 
 import nested_css { Component, Item, compile, media, rule, set, set_important }
+import ../src/flatten
+import ../src/merge
+import ./generator { random_components }
 import ./helpers { css_of, css_of_rules, is_left_alone, items_of }
 
 test "rules with equal bodies are merged, and a selector isn't repeated" {
@@ -166,4 +169,13 @@ test "any shared rule whose selectors fit gives the sheet that it gives alone" {
   own = rule("{short}{if padding > 0 { ",{"p".repeat(padding - 1)}" } else { "" }}", body)
   item = each(own, media("print", [own]))
   expect shared_by(each(2, 3, 100), item) == shared_by(1, item)
+}
+
+test "the random sheets average at least one merge each" {
+  merges = List.filled_by(50, seed => {
+    rules = flatten.flatten(random_components(u64(seed))).rules
+    rules.size - merge.merge(rules).rules.size
+  })
+
+  expect merges.sum() >= 50
 }

@@ -1,6 +1,7 @@
 // Checks the name map, and the names in the CSS, for each way of writing a class in each place.
 
 import nested_css { Component, Item, Sheet, compile, media, mixin, rule }
+import ./generator { random_components }
 import ./helpers { top }
 
 // A class as it's written in the source, as it is on the page, and as it ends a name in the CSS.
@@ -138,4 +139,30 @@ test "a class is listed whatever it's nested in" (levels: List<(Wrapper, u8)>) {
   }
 
   expect_names(sheet_of_two(items), names)
+}
+
+fn add_classes(edit found: Set<Text>, items: [Item], component: Str) {
+  for item in items {
+    match item {
+      :declaration(_) | :keyframes(_, _) => {}
+      :mixin(inner) | :media(_, inner) | :supports(_, inner) | :container(_, inner) =>
+        add_classes(edit found, inner, component)
+      :rule(list, inner) => {
+        for class in ["a", "b"] {
+          if list.contains(".{class}") { found.add("{component} {class} {component}__{class}") }
+        }
+
+        add_classes(edit found, inner, component)
+      }
+    }
+  }
+}
+
+test "the name map lists the source's classes, and no others" (seed: u64) {
+  components = random_components(seed)
+  var written = Set<Text>()
+  for component in components { add_classes(edit written, component.items, component.name) }
+
+  listed = compile(components).names.map((class, name) => "{class.component} {class.name} {name}")
+  expect listed.sorted() == written.keys().sorted()
 }

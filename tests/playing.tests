@@ -1,7 +1,7 @@
-// Checks which frames each rule plays, in the cascade's model of a browser.
+// Checks which frames each rule plays, in the model of a browser.
 
 import nested_css { Component, Item, compile, frame, keyframes, media, mixin, rule, set, supports }
-import ./cascade { Browser }
+import ./browser { Browser }
 
 // With so few of each, names and conditions are often repeated. `m__a` is what `m` emits for `a`.
 table Name  | text: Str {
