@@ -1,5 +1,48 @@
-// A model of how a browser decides the conditions that the tests use. It works on text, and shares
-// no code with the package.
+// A model of how a browser finds the blocks of a sheet, and decides the conditions that the tests
+// use. It works on text, and shares no code with the package.
+
+// A block with no other inside it, such as a rule or a frame. `head` is the text before its brace,
+// and `outer_heads` has that of each block around it, outermost first.
+pub data Block { outer_heads: List<Text>, head: Text, body: Text }
+
+// Splits a sheet at its braces, which have to pair up and leave no text over.
+pub fn blocks_in(css: Str) -> List<Block> {
+  var blocks = List<Block>(), open = List<Text>()
+  pieces = css.split('}').list()
+  for piece in pieces[..pieces.size - 1] {
+    parts = piece.split('{').list()
+    if parts is [.., head, body] {
+      for outer in parts[..parts.size - 2] { open.push(outer) }
+      blocks.push(Block { outer_heads: open, head, body })
+    } else {
+      expect piece == "" and open.pop() is not none
+    }
+  }
+
+  expect open == [] and pieces.last() == ""
+  blocks
+}
+
+// Works out `and`, `or` and `not`, starting with the innermost parentheses, and asks `has` about
+// each feature. It knows only what's valid CSS, so `and` and `or` can't share a level.
+pub fn is_true(condition: Str, has: fn(Str) -> Bool) -> Bool {
+  if condition.find_last('(') is some(start) {
+    (inside, rest) = condition[start + 1..].cut(')')
+    after = rest else panic("it isn't closed")
+    return is_true("{condition[..start]}{is_true(inside, has)}{after}", has)
+  }
+
+  if condition is "not true" | "not false" { return condition == "not false" }
+
+  operator = if condition.contains(" or ") { " or " } else { " and " }
+  terms = condition.split_text(operator).map(term => match term {
+    "true" => true
+    "false" => false
+    else => has(term)
+  })
+
+  if operator == " or " { terms.has(true) } else { not terms.has(false) }
+}
 
 // The element's nearest container may be wide, and so may the one that's named `card`.
 pub data Browser {
@@ -25,37 +68,31 @@ pub fn Browser.matches(self, list: Str) -> Bool {
   })
 }
 
-// Works out a condition, starting with the innermost parentheses. It knows only what's valid CSS.
+// Works out a feature test or a container query.
 pub fn Browser.holds(self, condition: Str) -> Bool {
   if condition.strip_prefix("card ") is some(rest) {
     return Browser { ..self, is_wide: @is_card_wide }.holds(rest)
   }
 
-  if condition.find_last('(') is some(start) {
-    (inside, rest) = condition[start + 1..].cut(')')
-    return @holds("{condition[..start]}{@holds(inside)}{rest else panic("it isn't closed")}")
-  }
-
-  if condition is "not true" | "not false" { return condition == "not false" }
-  if condition.contains(" or ") {
-    return condition.split_text(" or ").map(term => @has(term)).has(true)
-  }
-
-  not condition.split_text(" and ").map(term => @has(term)).has(false)
+  is_true(condition, feature => @has(feature))
 }
 
-fn Browser.has(self, term: Str) -> Bool {
-  match term.replace(": ", ":") {
-    "true" | "top:0" => true
-    "false" => false
+fn Browser.has(self, feature: Str) -> Bool {
+  match feature.replace(": ", ":") {
+    "top:0" => true
     "gap:0" => @has_gap
     "width > 1px" => @is_wide
-    else => panic("the model doesn't know {term}")
+    else => panic("the model doesn't know {feature}")
   }
 }
 
-// Whether what's in a block applies, going by the text before its brace.
-pub fn Browser.enters(self, head: Str) -> Bool {
+// Whether what's inside the blocks with these heads applies. It reads them all, even after one that
+// doesn't hold, so that none can be malformed.
+pub fn Browser.enters(self, heads: [Text]) -> Bool {
+  not heads.map(head => @enters_one(head)).has(false)
+}
+
+fn Browser.enters_one(self, head: Str) -> Bool {
   if head.strip_prefix("@media ") is some(list) { return @matches(list) }
   if head.strip_prefix("@container ") is some(query) { return @holds(query) }
   @holds(head.strip_prefix("@supports ") else panic("the model doesn't know {head}"))

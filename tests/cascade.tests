@@ -2,7 +2,7 @@
 // source. The model works on text, and shares no code with the package.
 
 import nested_css { Item, compile, rule }
-import ./browser { Browser }
+import ./browser { Browser, blocks_in }
 import ./generator { in_each_condition, random_components }
 import ./helpers { css_of, top }
 
@@ -68,26 +68,15 @@ fn without_mixins(items: [Item]) -> List<Item> {
 }
 
 fn Browser.read_sheet(self, css: Str) -> List<Entry> {
-  // For each block that's open, whether its condition holds.
-  var entries = List<Entry>(), open = List<Bool>()
-  for piece in css.split('}').list()[..css.count("}")] {
-    parts = piece.split('{').list()
-    if parts.size == 1 {
-      expect piece == "" and open.pop() is not none
-      continue
-    }
+  var entries = List<Entry>()
+  for block in blocks_in(css) {
+    if not @enters(block.outer_heads) { continue }
 
-    for head in parts[..parts.size - 2] { open.push(@enters(head)) }
-    if open.has(false) { continue }
-
-    selectors = parts[parts.size - 2].split(',').map(selector => copy selector)
+    selectors = block.head.split(',').map(selector => copy selector)
     start = entries.size
-    for declaration in parts[parts.size - 1].split(';') {
-      @keep(edit entries, start, selectors, declaration)
-    }
+    for declaration in block.body.split(';') { @keep(edit entries, start, selectors, declaration) }
   }
 
-  expect open == []
   entries
 }
 

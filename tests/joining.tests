@@ -8,6 +8,7 @@ import ../src/flat { FlatSheet }
 import ../src/flatten
 import ../src/join
 import ../src/merge
+import ./browser { blocks_in }
 import ./generator { random_components }
 import ./helpers { css_of, css_of_rules, is_left_alone, items_of, top }
 
@@ -208,17 +209,12 @@ test "they average at least one join each, too" {
 
 // Lists each declaration of a sheet with each of its selectors, after the heads of its blocks.
 fn declarations_in(css: Str) -> Set<Text> {
-  var found = Set<Text>(), open = List<Str>()
-  for piece in css.split('}') {
-    parts = piece.split('{').list()
-    [.., selectors, body] = parts else {
-      _ = open.pop()
-      continue
-    }
-
-    open.extend(parts[..parts.size - 2])
-    for selector in selectors.split(',') {
-      for declaration in body.split(';') { found.add("{open} {selector} {declaration}") }
+  var found = Set<Text>()
+  for block in blocks_in(css) {
+    for selector in block.head.split(',') {
+      for declaration in block.body.split(';') {
+        found.add("{block.outer_heads} {selector} {declaration}")
+      }
     }
   }
 

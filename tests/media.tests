@@ -1,6 +1,7 @@
 // Checks that nested media conditions hold just where all of them do, on every kind of device.
 
 import nested_css { media, rule }
+import ./browser { is_true }
 import ./helpers { css_of, top }
 
 data Device { is_screen: Bool, has_a: Bool, has_b: Bool }
@@ -29,28 +30,8 @@ fn Device.forms(self) -> List<(Text, Bool)> {
   ]
 }
 
-// Works out a list of queries from the sheet, starting with the innermost parentheses. It knows
-// only what's valid CSS, so `and` and `or` can't share a level.
-fn Device.matches(self, list: Str) -> Bool {
-  if list.find_last('(') is some(start) {
-    (inside, rest) = list[start + 1..].cut(')')
-    return @matches("{list[..start]}{@matches(inside)}{rest else panic("it isn't closed")}")
-  }
-
-  list.split(',').any(query => {
-    if query is "not true" | "not false" { return query == "not false" }
-    if query.contains(" or ") {
-      return query.split_text(" or ").map(term => @has(term)).has(true)
-    }
-
-    not query.split_text(" and ").map(term => @has(term)).has(false)
-  })
-}
-
 fn Device.has(self, term: Str) -> Bool {
   match term {
-    "true" => true
-    "false" => false
     "screen" => @is_screen
     "print" => not @is_screen
     "a" => @has_a
@@ -61,7 +42,8 @@ fn Device.has(self, term: Str) -> Bool {
 
 fn Device.applies(self, css: Str) -> Bool {
   block = css.strip_prefix("@media ") else return css == `p{top:0}`
-  @matches(block.trim_suffix(`{p{top:0}}`))
+  queries = block.trim_suffix(`{p{top:0}}`).split(',')
+  queries.map(query => is_true(query, term => @has(term))).has(true)
 }
 
 test "a rule inside two media conditions applies just where both hold" {

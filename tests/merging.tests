@@ -3,6 +3,7 @@
 import nested_css { Component, Item, compile, media, rule, set, set_important }
 import ../src/flatten
 import ../src/merge
+import ./browser { blocks_in }
 import ./generator { random_components }
 import ./helpers { css_of, css_of_rules, is_left_alone, items_of }
 
@@ -124,7 +125,7 @@ test "no merge, up or down, gives a rule over 8,192 bytes of selectors" (picks: 
     items.push(rule(selector, [set("top", Int(kind / 3 % 2))]))
   }
 
-  lists = css_of(items).trim_suffix("}").split('}').map(text => copy text.cut('{').0)
+  lists = blocks_in(css_of(items)).map(block => block.head)
   expect lists.count(list => list.size > 8192 and not written.has(list)) == 0
   expect lists.join(",").split(',').map(text => copy text).sorted() == written.sorted()
 }

@@ -1,7 +1,7 @@
 // Checks which frames each rule plays, in the model of a browser.
 
 import nested_css { Component, Item, compile, frame, keyframes, media, mixin, rule, set, supports }
-import ./browser { Browser }
+import ./browser { Browser, blocks_in }
 
 // With so few of each, names and conditions are often repeated. `m__a` is what `m` emits for `a`.
 table Name  | text: Str {
@@ -56,19 +56,15 @@ fn component_of(definitions: [Definition], is_first: Bool) -> Component {
 
 // Returns the position in the last definition of each emitted name that applies.
 fn frames_in(css: Str, browser: Browser) -> Map<Text, Int> {
-  var played = Map<Text, Int>(), heads = List<Text>(), written = Set<List<Text>>()
-  for piece in css.split('}').list()[..css.count("}")] {
-    parts = piece.split('{').list()
-    for head in parts[..parts.size - 1] { heads.push(head) }
-    if parts[parts.size - 1].strip_prefix("top:") is some(position) {
-      expect written.add(heads)
-      name = heads[heads.size - 2].trim_prefix("@keyframes ")
-      if heads[..heads.size - 2].all(head => browser.enters(head)) {
-        played[name] = position.to_int() else panic("it isn't a position")
-      }
+  var played = Map<Text, Int>(), written = Set<List<Text>>()
+  for block in blocks_in(css) {
+    position = block.body.strip_prefix("top:") else continue
+    heads = block.outer_heads
+    expect written.add(heads)
+    if browser.enters(heads[..heads.size - 1]) {
+      name = heads[heads.size - 1].trim_prefix("@keyframes ")
+      played[name] = position.to_int() else panic("it isn't a position")
     }
-
-    expect heads.pop() is not none
   }
 
   played
@@ -76,8 +72,9 @@ fn frames_in(css: Str, browser: Browser) -> Map<Text, Int> {
 
 // Returns the names in a component's rule, which may have been merged with the other's.
 fn names_in(css: Str, component: Str) -> List<Text> {
-  after = css.cut_text(".{component}__x").1?.cut('{').1 else panic("it has no rule")
-  after.cut('}').0.split(';').map(declaration => copy declaration.trim_prefix("animation-name:"))
+  blocks = blocks_in(css)
+  own = blocks.first_where(block => block.head.contains(".{component}__x")) else panic("no rule")
+  own.body.split(';').map(declaration => copy declaration.trim_prefix("animation-name:"))
 }
 
 test "a name plays its component's last definition that applies, and is listed once" (
