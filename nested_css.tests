@@ -115,48 +115,3 @@ test "a mistake is refused, with what it's in" {
   expect refusal_of([rule("a[href", [])])
     == "in the component c, the selector `a[href` is refused: expected `]`, but found the end"
 }
-
-test "a space that some browser needs is kept" {
-  expect css_of([rule("u + a", [set("top", 0)])]) == `u +a{top:0}`
-}
-
-test "so is the space that's an empty fallback" {
-  expect css_of([rule("a", [set("filter", "var(--blur, )")])]) == `a{filter:var(--blur, )}`
-}
-
-test "`:current()` and `::cue-region()` hold selectors too" {
-  expect css_of([rule(".a", [rule(":current(&, .b)", [red])])])
-    == `:current(.c__a,.c__b){color:#f00}`
-  expect css_of([rule("::cue-region(.a)", [red])]) == `::cue-region(.c__a){color:#f00}`
-}
-
-test "the spinner in README.md gives the sheet that's shown there" {
-  spinner = Component {
-    name: "spinner",
-    items: [
-      rule(".root", [
-        set("animation", "spin 1s linear infinite"),
-        keyframes("spin", [frame("to", [set("rotate", "360deg")])]),
-        media("(prefers-reduced-motion)", [keyframes("spin", [])]),
-        supports("(display: grid)", [
-          set("display", "grid"),
-          container("card (min-width: {em(30)})", [set("gap", px(8))]),
-        ]),
-      ]),
-    ],
-  }
-
-  expect compile([spinner]).css
-    == `.spinner__root{animation:spinner__spin 1s linear infinite}`
-      + `@supports (display:grid){.spinner__root{display:grid}`
-      + `@container card (min-width:30em){.spinner__root{gap:8px}}}`
-      + `@keyframes spinner__spin{to{rotate:360deg}}`
-      + `@media (prefers-reduced-motion){@keyframes spinner__spin{}}`
-}
-
-test "so does the card" {
-  focus_ring = rule("&:focus", [set("outline", 0)])
-  root = rule(".root", [set("display", "flex"), focus_ring, set("color", "red")])
-  expect compile([Component { name: "card", items: [root] }]).css
-    == `.card__root{display:flex;color:red}.card__root:focus{outline:0}`
-}

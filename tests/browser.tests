@@ -1,5 +1,5 @@
-// A model of how a browser finds the blocks of a sheet, and decides the conditions that the tests
-// use. It works on text, and shares no code with the package.
+// A model of how a browser finds the blocks of a sheet, decides the conditions that the tests use,
+// and judges selectors. It works on text, and shares no code with the package.
 
 // A block with no other inside it, such as a rule or a frame. `head` is the text before its brace,
 // and `outer_heads` has that of each block around it, outermost first.
@@ -96,4 +96,35 @@ fn Browser.enters_one(self, head: Str) -> Bool {
   if head.strip_prefix("@media ") is some(list) { return @matches(list) }
   if head.strip_prefix("@container ") is some(query) { return @holds(query) }
   @holds(head.strip_prefix("@supports ") else panic("the model doesn't know {head}"))
+}
+
+const element_starts: List<Text> = ["::", ":before", ":after", ":first-line", ":first-letter"]
+
+// Whether a browser can use all of a list of selectors.
+pub fn is_usable(list: Str) -> Bool {
+  var open = List<Str>(), is_past_element = false
+  for at, byte in list.bytes {
+    starts_element = element_starts.any(start => list[at..].starts_with(start))
+    if byte == '(' {
+      name = list[..at].cut_last(':').1 else panic("only a pseudo-class has parentheses")
+      if name == "has" and open.has("has") { return false }
+      open.push(name)
+    } else if byte == ')' {
+      _ = open.pop()
+    } else if open.last() is some(name) {
+      if starts_element { return false }
+      if name is "host" | "host-context" | "slotted" and byte == ',' { return false }
+
+      // These three hand down the limits of the place where they stand.
+      limiter = open.last_where(each => each is not "is" | "where" | "not")
+      if limiter is some("host" | "host-context" | "slotted") and byte is ' ' | '>' | '+' | '~' {
+        return false
+      }
+    } else {
+      if is_past_element and byte is ' ' | '>' | '+' | '~' | '.' | '#' | '[' { return false }
+      is_past_element = starts_element or is_past_element and byte != ','
+    }
+  }
+
+  true
 }

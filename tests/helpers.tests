@@ -16,6 +16,12 @@ pub fn refusal_of(take items: List<Item>) -> Text {
   panic("they were accepted, and gave {css}")
 }
 
+// Returns the selectors of the one rule, whose body is `top`, or none if it's refused.
+pub fn selectors_of(item: Item) -> Text? {
+  css = css_of([item]) catch _ { return none }
+  css.trim_suffix(`{top:0}`)
+}
+
 // Reads rules written like "a color:red top:0", each with one word for its selectors.
 pub fn items_of(rules: [Str]) -> List<Item> {
   rules.map(text => {

@@ -2,7 +2,7 @@
 
 import nested_css { Component, Item, Sheet, compile, media, mixin, rule }
 import ./generator { random_components }
-import ./helpers { top }
+import ./helpers { css_of, top }
 
 // A class as it's written in the source, as it is on the page, and as it ends a name in the CSS.
 data Class { written: Text, name: Text, escaped: Text }
@@ -110,6 +110,11 @@ test "a suffix is local just where its parent is" {
   sheet = sheet_of_two([rule(".a, :global(.g), #b, p", [rule(each("&-x", ":global(&-x)"), [top])])])
   expect_names(sheet, ["a", "a-x"])
   expect_selectors(sheet, ".$a-x,.g-x,#b-x,p-x")
+}
+
+test "`:current()` and `::cue-region()` hold selectors, whose classes are local" {
+  expect css_of([rule(".a", [rule(":current(&, .b)", [top])])]) == `:current(.c__a,.c__b){top:0}`
+  expect css_of([rule("::cue-region(.a)", [top])]) == `::cue-region(.c__a){top:0}`
 }
 
 test "text that only looks like a class is left alone" {

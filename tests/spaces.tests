@@ -25,6 +25,10 @@ fn tokens(selector: Str) -> List<Text> {
   found
 }
 
+test "the space in `u +a` is kept, since some browsers need it" {
+  expect css_of([rule("u + a", [top])]) == `u +a{top:0}`
+}
+
 test "a name never runs into the combinator after it" {
   sigil = each("", ".", "#", ":")
   name = each("u", "a", "menu", "-u", "u-", "--", "a--")
@@ -34,6 +38,10 @@ test "a name never runs into the combinator after it" {
       expect tokens(css_of([rule(":global({selector})", [top])]).cut('{').0) == tokens(selector)
     }
   }
+}
+
+test "the space that's an empty fallback is kept" {
+  expect css_of([rule("a", [set("filter", "var(--blur, )")])]) == `a{filter:var(--blur, )}`
 }
 
 test "a fallback that has something in it never becomes empty" {
