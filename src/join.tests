@@ -112,11 +112,11 @@ test "rules are joined as the model joins them, until none can reach another" (s
 }
 
 // A quick run gives the test above only a few sheets.
-test "so are those of the first 500 sheets, in every run" {
+test "the first 500 random sheets are joined as the model joins them" {
   for seed in 0..500 { expect_like_model(u64(seed)) }
 }
 
-test "in those sheets, rules often move up, move down and stay apart" {
+test "in the first 500 random sheets, rules often move up, move down and stay apart" {
   var up = 0, down = 0, apart = 0
   for seed in 0..500 {
     rules = random_rules(u64(seed))

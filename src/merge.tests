@@ -87,11 +87,11 @@ fn expect_like_model(seed: u64) {
 test "rules are merged as the model merges them" (seed: u64) { expect_like_model(seed) }
 
 // A quick run gives the test above only a few sheets.
-test "so are those of the first 500 sheets, in every run" {
+test "the first 500 random sheets are merged as the model merges them" {
   for seed in 0..500 { expect_like_model(u64(seed)) }
 }
 
-test "in those sheets, merges often fill a list, and often have a selector that isn't portable" {
+test "in the first 500 random sheets, merges often fill a list, and often aren't portable" {
   var full = 0, unportable = 0
   for seed in 0..500 {
     merged = merge(random_rules(u64(seed)))

@@ -32,12 +32,12 @@ test "a value with no defined name in it stays as written" (text: Text) {
   expect renamed(value, Set(), "c") == value
 }
 
-test "only `animation` and `animation-name` take names" {
+test "`animation` and `animation-name` take names, with any vendor prefix" {
   expect takes_animation_names(
     "{each("", "-webkit-", "-moz-", "-ms-", "-o-")}animation{each("", "-name")}"
   )
 }
 
-test "and no property that only looks like them" {
+test "a property that only looks like `animation` takes no names" {
   expect not takes_animation_names(each("--animation", "animation-timeline", "caret-animation"))
 }

@@ -140,7 +140,7 @@ test "the sheet styles every element as the source does" (seed: u64, browser: Br
 }
 
 // A quick run gives the test above only a few sheets.
-test "so do the first sixty sheets, in every run" {
+test "the first sixty random sheets style every element as their sources do" {
   seed = each(0..60)
   expect_same_styles(u64(seed), Browser {
     is_screen: seed % 2 == 0,

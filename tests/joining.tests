@@ -96,7 +96,7 @@ test "a join passes no declaration that could set the same property at equal spe
   expect css_of_rules(["a top:0", "#b top:1px", "a top:2px"]) == `a{top:0;top:2px}#b{top:1px}`
 }
 
-test "nor does it pass the selector's own declaration under a condition" {
+test "a join doesn't pass the selector's own declaration under a condition" {
   css = css_of([rule("a", [top, media("print", [set("top", "1px")]), set("top", "2px")])])
   expect css == `a{top:0}@media print{a{top:1px}}a{top:2px}`
 }
@@ -144,7 +144,7 @@ test "bodies that joining makes equal are merged, and one round of that is all" 
     == `a,b{top:0;left:0}a,b{color:red}`
 }
 
-test "they're merged only on the usual terms" {
+test "bodies that joining makes equal are merged only on the usual terms" {
   expect css_of_rules(["a top:0", "a left:0", "i left:1px", "b top:0 left:0"])
     == `a{top:0;left:0}i{left:1px}b{top:0;left:0}`
   expect css_of_rules([":-odd top:0", ":-odd left:0", "b top:0 left:0"])
@@ -186,7 +186,7 @@ test "a rule that uses `revert-rule` isn't joined with an earlier rule, or a lat
     == `.c__a{` + "{property}:{value}" + `!important}.c__a{color:red}`
 }
 
-test "other rules may pass it, and it may merge with an equal body" {
+test "a rule that uses `revert-rule` may be passed by others, and may merge with an equal body" {
   expect css_of_rules([".a color:red", ".a color:revert-rule", ".a top:0"])
     == `.c__a{color:red;top:0}.c__a{color:revert-rule}`
   expect css_of_rules([".a color:revert-rule", ".b color:revert-rule"])
@@ -198,7 +198,7 @@ test "`revert-layer`, and `revert-rule` in a string, keep no rules apart" {
     == `.c__a{color:red;color:revert-layer;content:"revert-rule"}`
 }
 
-test "they average at least one join each, too" {
+test "the random sheets average at least one join each" {
   joins = List.filled_by(50, seed => {
     rules = merge.merge(flatten.flatten(random_components(u64(seed))).rules).rules
     rules.size - join.join(rules).size
@@ -235,6 +235,6 @@ test "joining makes no sheet longer, and changes no selector's declarations" (se
   expect_no_worse_than_unjoined(seed)
 }
 
-test "nor does it in the first hundred sheets, in every run" {
+test "joining the first hundred random sheets lengthens none, and changes no declarations" {
   expect_no_worse_than_unjoined(u64(each(0..100)))
 }

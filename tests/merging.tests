@@ -23,7 +23,7 @@ test "a rule moves up past other properties, and past other specificities" {
   expect css_of_rules(["a --x:0", "b --y:0", "i --x:0"]) == `a,i{--x:0}b{--y:0}`
 }
 
-test "if it can't move up, the earlier rules may move down" {
+test "if a rule can't move up to merge, the earlier rules may move down" {
   css = css_of_rules(["a top:0", "b top:0", "#c top:1px", "#d top:0"])
   expect css == `#c{top:1px}a,b,#d{top:0}`
 }
@@ -130,7 +130,7 @@ test "no merge, up or down, gives a rule over 8,192 bytes of selectors" (picks: 
   expect lists.join(",").split(',').map(text => copy text).sorted() == written.sorted()
 }
 
-test "rules are merged right up to that size, and then start another" {
+test "rules are merged right up to 8,192 bytes of selectors, and then start another" {
   first = "a".repeat(8188)
   expect css_of_rules(["{first} top:0", "b,i top:0"]) == first + `,b,i{top:0}`
   expect css_of_rules(["{first} top:0", "b top:0", "em top:0", "p top:0"])
@@ -151,12 +151,12 @@ test "a reset that hundreds of components share has its body once" {
   expect shared_by(each(390, 391), reset) == `*,*::before,*::after{box-sizing:border-box}`
 }
 
-test "so does one whose selector only some browsers know" {
+test "a shared reset whose selector only some browsers know has its body once" {
   reset = rule("button::-moz-focus-inner", [set("border", 0)])
   expect shared_by(60, reset) == `button::-moz-focus-inner{border:0}`
 }
 
-test "such a selector merges with itself on the usual terms, and with no other" {
+test "a selector that isn't portable merges with itself on the usual terms, and with no other" {
   (a, b) = (".a::-moz-range-thumb", ".b::-moz-range-thumb")
   expect css_of_rules(["{a} top:0", "{a} top:0", "{b} top:0"])
     == `.c__a::-moz-range-thumb{top:0}.c__b::-moz-range-thumb{top:0}`

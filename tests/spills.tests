@@ -169,7 +169,7 @@ test "no three pieces of syntax spill out of any place" {
   }
 }
 
-test "nor does a longer text, built of the pieces that keep it acceptable" (
+test "a long text doesn't spill, when it's built of the pieces that keep it acceptable" (
   place: Place,
   picks: List<(u8, u8)>,
 ) {

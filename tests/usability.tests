@@ -69,7 +69,7 @@ test "a combinator in any three parentheses is accepted just if a browser can us
   expect_judged_like_model(List.filled_by(3, _ => each(wrappers)))
 }
 
-test "so is one that's deeper" (picks: [u8; 6]) {
+test "a combinator in six parentheses is accepted just if a browser can use it" (picks: [u8; 6]) {
   expect_judged_like_model(picks.map(pick => wrappers[Int(pick) % wrappers.size]))
 }
 
