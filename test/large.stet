@@ -1,20 +1,35 @@
 // Compiles sheets far larger than real ones, in the shapes that could take quadratic time.
 
 import nested_css {
-  Component, Item, Sheet, compile, container, frame, hex, keyframes, media, px, rule, set, supports,
+  Component, Item, compile, container, frame, hex, keyframes, media, px, rule, set, supports,
 }
 
 const size = 20_000
 
 data WrongCount { shape: Text, blocks: Int, expected: Int }
+data WrongSheet { shape: Text }
+
+fn main() {
+  check_merges()
+  check_rules()
+  check_media()
+  check_supports_and_containers()
+  check_animations()
+  check_joins()
+  check_resets()
+}
+
+// Returns the CSS for components, and prints how long it took.
+fn timed_css(shape: Str, components: [Component]) -> Text {
+  start = Clock.monotonic()
+  css = compile(components).css
+  Console.print("{shape}: {css.size} bytes in {Clock.monotonic() - start}")
+  css
+}
 
 // Compiles components, and checks how many blocks the sheet has.
 fn check(shape: Str, components: [Component], expected: Int) {
-  start = Clock.monotonic()
-  sheet = compile(components)
-  Console.print("{shape}: {sheet.css.size} bytes in {Clock.monotonic() - start}")
-
-  blocks = sheet.css.count("\{")
+  blocks = timed_css(shape, components).count("\{")
   if blocks != expected { fail WrongCount { shape, blocks, expected } }
 }
 
@@ -22,19 +37,20 @@ fn check_items(shape: Str, take items: List<Item>, expected: Int) {
   check(shape, [Component { name: "c", items }], expected)
 }
 
-fn widget(number: Int) -> Component {
-  Component {
-    name: "widget{number}",
-    items: [
-      rule(".root", [
-        set("border", "{px(1)} solid {hex(0xcccccc)}"),
-        set("z-index", number),
-        rule("&:hover, &:focus", [set("opacity", 0.5)]),
-        rule("& > .label", [set("font", "1em serif")]),
-        media("screen", [media("(hover)", [set("cursor", "pointer")])]),
-      ]),
-    ],
-  }
+fn library(items_of: fn(Int) -> List<Item>) -> List<Component> {
+  List.filled_by(size, at => Component { name: "widget{at}", items: items_of(at) })
+}
+
+fn widget(number: Int) -> List<Item> {
+  [
+    rule(".root", [
+      set("border", "{px(1)} solid {hex(0xcccccc)}"),
+      set("z-index", number),
+      rule("&:hover, &:focus", [set("opacity", 0.5)]),
+      rule("& > .label", [set("font", "1em serif")]),
+      media("screen", [media("(hover)", [set("cursor", "pointer")])]),
+    ]),
+  ]
 }
 
 // Returns how many rules it takes for every widget's selectors, at 8,192 bytes each. A `%` stands
@@ -53,20 +69,22 @@ fn shared_rules(selectors: Str) -> Int {
   count
 }
 
-fn main() {
+fn check_merges() {
   // Each widget keeps one rule, and shares two rules and a media block that has a third.
   blocks = size
     + shared_rules(".%__root:hover,.%__root:focus")
     + shared_rules(".%__root>.%__label")
     + 2 * shared_rules(".%__root")
-  check("a library", List.filled_by(size, widget), blocks)
+  check("a library", library(widget), blocks)
 
   distant = List.filled_by(2 * size, at => rule(".a{at}", [set("--x{at % size}", 0)]))
   check_items("every merge is distant", distant, size)
 
   blocked = List.filled_by(size, at => rule(".a{at}", [set("all", at % 2)]))
   check_items("every merge is blocked", blocked, size)
+}
 
+fn check_rules() {
   selectors = List.filled_by(size, at => ".a{at}").join(",")
   check_items("one long list", [rule(selectors, [rule("&:hover", [set("top", 0)])])], 1)
   check_items("one long body", [rule("a", List.filled_by(size, at => set("--x{at}", 0)))], 1)
@@ -74,7 +92,9 @@ fn main() {
   var deep = set("top", 0)
   for _ in 0..1000 { deep = rule(".a", [deep]) }
   check_items("deep nesting", [deep], 1)
+}
 
+fn check_media() {
   var branching = rule("a", [set("top", 0)])
   for at in 0..15 { branching = media("(a{at}), (b{at})", [branching]) }
   check_items("32,768 media queries", [branching], 2)
@@ -83,14 +103,9 @@ fn main() {
   queries = List.filled_by(10, at => "(a{at})").join(",")
   for _ in 0..10 { repeated = media(queries, [repeated]) }
   check_items("one list of queries inside itself", [repeated], 2)
-
-  check_conditions()
-  check_animations()
-  check_joins()
-  check_resets()
 }
 
-fn check_conditions() {
+fn check_supports_and_containers() {
   apart = List.filled_by(size, at => container("a{at} (b)", [
     supports("(a: b)", [rule("a", [set("top", 0)])]),
   ]))
@@ -124,10 +139,6 @@ fn check_animations() {
   check_items("deep fallbacks", [rule("a", [set("animation", fallbacks), keyframes("a", [])])], 2)
 }
 
-fn library(items_of: fn(Int) -> List<Item>) -> List<Component> {
-  List.filled_by(size, at => Component { name: "widget{at}", items: items_of(at) })
-}
-
 fn check_joins() {
   // Each widget keeps one rule, and shares two.
   cut = library(at => [
@@ -153,13 +164,9 @@ fn check_joins() {
   check("every join is blocked", blocked, 2 * size)
 }
 
-data WrongSheet { shape: Text }
-
 // Compiles a library whose components all have one rule, and checks that it's written just once.
 fn check_reset(shape: Str, item: Item, expected: Str) {
-  components = library(_ => [item])
-  check(shape, components, 1)
-  if compile(components).css != expected { fail WrongSheet { shape } }
+  if timed_css(shape, library(_ => [item])) != expected { fail WrongSheet { shape } }
 }
 
 fn check_resets() {
