@@ -115,3 +115,29 @@ test "a mistake is refused, with what it's in" {
   expect refusal_of([rule("a[href", [])])
     == "in the component c, the selector `a[href` is refused: expected `]`, but found the end"
 }
+
+test "the first mistake in the source is the one that's reported" {
+  bad_rule = rule("a[", [])
+  expect css_of([bad_rule, keyframes("a b", [])]) fails Problem {
+    subject: :selector,
+    text: "a[",
+    ..,
+  }
+
+  expect css_of([keyframes("none", []), bad_rule]) fails Problem {
+    subject: :animation,
+    text: "none",
+    ..,
+  }
+
+  expect css_of([rule(".a", [set("a:b", ";")])]) fails Problem {
+    subject: :property,
+    text: "a:b",
+    ..,
+  }
+
+  expect css_of([container("(a)", [keyframes("none", [])])]) fails Problem {
+    why: "`animation` could read its name as a keyword",
+    ..,
+  }
+}

@@ -9,10 +9,18 @@ test "scaling a length is exact" {
   expect px(3).times(-0.5) == px(-1.5)
 }
 
+test "a scaled length is rounded to six places, and a half to the even digit" {
+  expect "{px(0.000003).times(0.5)} {px(0.000001).times(0.5)}" == ".000002px 0px"
+}
+
 test "a color is written in its shortest hex form" {
   expect "{hex(0x3366ff)} {hex(0x3366fe)} {rgb(0, 1, 2)}" == "#36f #3366fe #000102"
   expect "{hex(0).with_opacity(each(0, 0.001))}" == "#0000"
   expect "{hex(0xffffff).with_opacity(0.5)} {hex(0xffffff).with_opacity(1)}" == "#ffffff80 #fff"
+}
+
+test "`hex` takes all six digits, though a color may be written with fewer" {
+  expect "{hex(0x333)} {hex(0x333333).with_opacity(0.2)}" == "#000333 #3333"
 }
 
 test "a color reads back as a browser would read it" (color: Color) {

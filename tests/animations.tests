@@ -24,6 +24,14 @@ test "animations follow all the rules, in source order, and split no body" {
   expect compile([first, second]).css == `a{top:0;left:0}b{top:0}@keyframes m__z{}@keyframes n__a{}`
 }
 
+test "a condition splits a body, even if it only holds an animation" {
+  (red, revert, animation) = (set("color", "red"), set("color", "revert-rule"), keyframes("k", []))
+  expect css_of([rule(".a", [red, animation, revert])])
+    == `.c__a{color:red;color:revert-rule}@keyframes c__k{}`
+  expect css_of([rule(".a", [red, media("print", [animation]), revert])])
+    == `.c__a{color:red}.c__a{color:revert-rule}@media print{@keyframes c__k{}}`
+}
+
 test "an animation is under its conditions, and shares their blocks with its neighbors" {
   tested = supports("(gap: 0)", [keyframes("a", []), media("print", [keyframes("b", [])])])
   expect css_of([media("print", [tested, keyframes("d", []), rule("p", [top])])])

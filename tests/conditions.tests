@@ -96,3 +96,29 @@ test "a query may start with a function that CSS has, and hold any function in p
   expect css_of([container(written, [rule(".a", [top])])])
     == "@container {compact}" + `{.c__a{top:0}}`
 }
+
+const one_rule: List<Item> = [rule(".a", [top])]
+
+test "a media query needs no space after `and` or `not`, and a feature test does" {
+  (written, head) = each(
+    ("(hover) and(color)", "@media (color) and (hover)"),
+    ("not(hover)", "@media (not (hover))"),
+  )
+
+  expect css_of([media(written, one_rule)]) == head + `{.c__a{top:0}}`
+  expect css_of([supports(written, one_rule)]) fails Problem { subject: :feature_test, .. }
+}
+
+test "a media query keeps the space before a colon, and a feature test drops it" {
+  written = "(min-width : 40em)"
+  expect css_of([media(written, one_rule)]) == `@media (min-width :40em){.c__a{top:0}}`
+  expect css_of([supports(written, one_rule)]) == `@supports (min-width:40em){.c__a{top:0}}`
+}
+
+test "a condition inside itself is written once only if it's a media query" {
+  expect css_of([media("(hover)", [media("(hover)", one_rule)])]) == `@media (hover){.c__a{top:0}}`
+  expect css_of([supports("(gap: 0)", [supports("(gap: 0)", one_rule)])])
+    == `@supports (gap:0) and (gap:0){.c__a{top:0}}`
+  expect css_of([container("(width > 1px)", [container("(width > 1px)", one_rule)])])
+    == `@container (width > 1px){@container (width > 1px){.c__a{top:0}}}`
+}

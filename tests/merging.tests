@@ -80,6 +80,12 @@ test "a selector that some browser would drop isn't merged with others, nor is i
     == `a,b{top:0}::-moz-selection:hover{top:0}`
 }
 
+test "a list merges with itself in another order only if it's portable" {
+  expect css_of_rules(["a,b top:0", "b,a top:0"]) == `a,b{top:0}`
+  expect css_of_rules(["a,:-moz-focusring top:0", ":-moz-focusring,a top:0"])
+    == `a,:-moz-focusring{top:0}:-moz-focusring,a{top:0}`
+}
+
 test "a nested rule isn't merged if some browser would drop its parent's selector" {
   css = css_of([rule(":-moz-focusring", items_of(["b top:0"]))] + items_of(["a top:0"]))
   expect css == `:-moz-focusring b{top:0}a{top:0}`
@@ -109,6 +115,12 @@ test "rules merge across components" {
   expect sheet.css == `.a__root,.b__root{top:0}`
 }
 
+test "components whose names differ only in case have classes of their own, which may merge" {
+  items = items_of([".a top:0"])
+  expect compile([Component { name: "Card", items }, Component { name: "card", items }]).css
+    == `.Card__a,.card__a{top:0}`
+}
+
 // Chrome ignores the selectors that follow the first 8,192 simple ones in a rule.
 test "a mixin that's used by thousands of rules isn't merged into one that Chrome cuts short" {
   css = css_of(List.filled_by(3000, at => rule(".a{at}:hover,.a{at}:focus", [set("top", 0)])))
@@ -135,6 +147,12 @@ test "rules are merged right up to 8,192 bytes of selectors, and then start anot
   expect css_of_rules(["{first} top:0", "b,i top:0"]) == first + `,b,i{top:0}`
   expect css_of_rules(["{first} top:0", "b top:0", "em top:0", "p top:0"])
     == first + `,b{top:0}em,p{top:0}`
+}
+
+test "a rule with over 8,192 bytes of selectors is joined with its copy, and not merged" {
+  (size, body) = each((8192, `{top:0}`), (8193, `{top:0;top:0}`))
+  name = "a".repeat(size)
+  expect css_of_rules(["{name} top:0", "{name} top:0"]) == name + body
 }
 
 test "a typo that starts like a custom property takes no other rule down with it" {

@@ -2,7 +2,7 @@
 
 import nested_css { Component, Item, Sheet, compile, media, mixin, rule }
 import ./generator { random_components }
-import ./helpers { css_of, top }
+import ./helpers { css_of, sheet_of, top }
 
 // A class as it's written in the source, as it is on the page, and as it ends a name in the CSS.
 data Class { written: Text, name: Text, escaped: Text }
@@ -124,6 +124,11 @@ test "text that only looks like a class is left alone" {
 
   // The two components' rules merge.
   expect sheet.css == written + `{top:0}`
+}
+
+test "a class or an `&` in an unknown pseudo-class is neither replaced nor listed" {
+  sheet = sheet_of([rule(".a", [rule(":has-slotted(.b, &)", [top])])])
+  expect sheet.css == `.c__a :has-slotted(.b,&){top:0}` and sheet.names.values() == ["c__a"]
 }
 
 type Wrapper = rule | mixin | screen | print
