@@ -60,22 +60,22 @@ pub fn last_definitions(written: [FlatAnimation]) -> List<FlatAnimation> {
   var last_places = Map<(Text, List<Text>), Size>()
   for at, animation in written {
     invariant every key, place in last_places {
-      place < at and written[place].name == key.0 and written[place].conditions == key.1
+      place < at and written[place].name == key.0 and written[place].heads == key.1
     }
 
     invariant every earlier in 0..at {
-      last_places.get((written[earlier].name, written[earlier].conditions)) is some(place)
+      last_places.get((written[earlier].name, written[earlier].heads)) is some(place)
         and place >= earlier
     }
 
-    last_places[(animation.name, animation.conditions)] = at
+    last_places[(animation.name, animation.heads)] = at
   }
 
   var kept = List<FlatAnimation>()
   for at, animation in written {
     invariant kept == not_overridden(written, at)
 
-    if last_places.get((animation.name, animation.conditions)) == at { kept.push(animation) }
+    if last_places.get((animation.name, animation.heads)) == at { kept.push(animation) }
   }
 
   prove every name: Text, true_heads: Set<Text> {
@@ -90,7 +90,7 @@ pub fn last_definitions(written: [FlatAnimation]) -> List<FlatAnimation> {
 // Whether a definition from `start` on has the same name and conditions as this one.
 spec fn is_repeated(animation: FlatAnimation, written: [FlatAnimation], start: Int) -> Bool {
   any later in max(start, 0)..written.size {
-    written[later].name == animation.name and written[later].conditions == animation.conditions
+    written[later].name == animation.name and written[later].heads == animation.heads
   }
 }
 
@@ -102,7 +102,7 @@ pub spec fn not_overridden(written: [FlatAnimation], count: Int) -> [FlatAnimati
 }
 
 spec fn applies(animation: FlatAnimation, name: Text, true_heads: Set<Text>) -> Bool {
-  animation.name == name and every head in animation.conditions { true_heads.has(head) }
+  animation.name == name and every head in animation.heads { true_heads.has(head) }
 }
 
 // What a browser plays for a name, where just the blocks with these heads apply.

@@ -7,55 +7,48 @@ pub data Declaration { property: Text, value: Text, is_important: Bool = false }
 // The specificity is none if it isn't known. A selector is portable if every browser accepts it.
 pub data FlatSelector { text: Text, specificity: Specificity?, is_portable: Bool }
 
-// `conditions` has the heads of the blocks around it, such as `@media print`, outermost first.
-pub data FlatRule { conditions: List<Text>, selectors: List<FlatSelector>, body: List<Declaration> }
+// A head is the text before a block's brace, such as `@media print`. `heads` has those of the
+// blocks that a rule's conditions put around it, outermost first.
+pub data FlatRule { heads: List<Text>, selectors: List<FlatSelector>, body: List<Declaration> }
 
 pub fn FlatRule.is_portable(self) -> Bool { @selectors.all(selector => selector.is_portable) }
 
 pub data FlatFrame { offsets: Text, body: List<Declaration> }
 
 // The name is the emitted one, with any escapes that it needs.
-pub data FlatAnimation { conditions: List<Text>, name: Text, frames: List<FlatFrame> }
+pub data FlatAnimation { heads: List<Text>, name: Text, frames: List<FlatFrame> }
 
 // A position in the sheet counts the rules, and then the animations.
 pub data FlatSheet { rules: List<FlatRule>, animations: List<FlatAnimation> }
 
 // A declaration and where it applies, for claims.
-pub spec data Entry {
-  conditions: List<Text>,
-  selectors: List<FlatSelector>,
-  declaration: Declaration,
-}
+pub spec data Entry { heads: List<Text>, selectors: List<FlatSelector>, declaration: Declaration }
 
 // All of the rules' declarations, in order.
 pub spec fn entries(rules: [FlatRule]) -> [Entry] {
   last = rules.last() else return []
-  entries(rules[..rules.size - 1]) + body_entries(last.conditions, last.selectors, last.body)
+  entries(rules[..rules.size - 1]) + body_entries(last.heads, last.selectors, last.body)
 }
 
-pub spec fn body_entries(
-  conditions: [Text],
-  selectors: [FlatSelector],
-  body: [Declaration],
-) -> [Entry] {
-  body.map(declaration => Entry { conditions, selectors, declaration })
+pub spec fn body_entries(heads: [Text], selectors: [FlatSelector], body: [Declaration]) -> [Entry] {
+  body.map(declaration => Entry { heads, selectors, declaration })
 }
 
 // Whether each selector has the same declarations in both lists, under the same conditions.
 pub spec fn give_the_same(a: [FlatRule], b: [FlatRule]) -> Bool {
-  every conditions: List<Text>, selector: FlatSelector, declaration: Declaration {
-    gives(a, conditions, selector, declaration) == gives(b, conditions, selector, declaration)
+  every heads: List<Text>, selector: FlatSelector, declaration: Declaration {
+    gives(a, heads, selector, declaration) == gives(b, heads, selector, declaration)
   }
 }
 
 spec fn gives(
   rules: [FlatRule],
-  conditions: [Text],
+  heads: [Text],
   selector: FlatSelector,
   declaration: Declaration,
 ) -> Bool {
   any rule in rules {
-    rule.conditions == conditions and rule.selectors.has(selector) and rule.body.has(declaration)
+    rule.heads == heads and rule.selectors.has(selector) and rule.body.has(declaration)
   }
 }
 
@@ -67,20 +60,16 @@ pub spec fn sheet_text(sheet: FlatSheet, count: Int) -> [u8] {
 }
 
 spec fn text_at(sheet: FlatSheet, at: Int) -> [u8] {
-  own = conditions_at(sheet, at)
-  opening_text(own[own.common_prefix(conditions_at(sheet, at - 1)).size..])
+  own = heads_around(sheet, at)
+  opening_text(own[own.common_prefix(heads_around(sheet, at - 1)).size..])
     + bare_text_at(sheet, at)
-    + closing_text(own.size - own.common_prefix(conditions_at(sheet, at + 1)).size)
+    + closing_text(own.size - own.common_prefix(heads_around(sheet, at + 1)).size)
 }
 
 // There are none beyond the ends of the sheet.
-spec fn conditions_at(sheet: FlatSheet, at: Int) -> [Text] {
-  if sheet.rules.get(at) is some(rule) { return rule.conditions }
-  if sheet.animations.get(at - sheet.rules.size) is some(animation) {
-    animation.conditions
-  } else {
-    []
-  }
+spec fn heads_around(sheet: FlatSheet, at: Int) -> [Text] {
+  if sheet.rules.get(at) is some(rule) { return rule.heads }
+  if sheet.animations.get(at - sheet.rules.size) is some(animation) { animation.heads } else { [] }
 }
 
 spec fn bare_text_at(sheet: FlatSheet, at: Int) -> [u8] {
@@ -153,10 +142,10 @@ fn write_at(sheet: FlatSheet, at: Size) -> Text {
 }
 
 fn FlatSheet.heads_at(self, at: Int) -> [Text] {
-  claim result == conditions_at(self, at)
+  claim result == heads_around(self, at)
 
   if not (0 <= at < @rules.size + @animations.size) { return [] }
-  if at < @rules.size { @rules[at].conditions } else { @animations[at - @rules.size].conditions }
+  if at < @rules.size { @rules[at].heads } else { @animations[at - @rules.size].heads }
 }
 
 fn write_bare(sheet: FlatSheet, at: Size) -> Text {

@@ -1,8 +1,8 @@
-// Writes an empty rule `p` under each set of conditions, which are given as words.
-fn written(conditions: [Str]) -> Text {
+// Writes an empty rule `p` under each list of heads, which are given as words.
+fn written(heads: [Str]) -> Text {
   selector = FlatSelector { text: "p", specificity: none, is_portable: true }
-  rules = conditions.map(words => FlatRule {
-    conditions: words.words().map(word => copy word),
+  rules = heads.map(words => FlatRule {
+    heads: words.words().map(word => copy word),
     selectors: [selector],
     body: [],
   })

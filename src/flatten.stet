@@ -246,11 +246,7 @@ fn Flattened.end_body(edit self, context: Context, edit body: List<Declaration>)
   declarations = replace(edit body, [])
   can_apply = not context.media.is_empty()
   if can_apply and not declarations.is_empty() {
-    @rules.push(FlatRule {
-      conditions: context.heads(),
-      selectors: context.emitted,
-      body: declarations,
-    })
+    @rules.push(FlatRule { heads: context.heads(), selectors: context.emitted, body: declarations })
   }
 }
 
@@ -273,7 +269,7 @@ fn checked_animation(written: Str, frames: [Frame], context: Context) -> FlatAni
   }
 
   claim if succeeds and result is some(animation) {
-    animation.conditions == blocks_around(context)
+    animation.heads == blocks_around(context)
       and animation.name
         == syntax.identifier(names.emitted_name(context.component, animations.parse_name(written)))
       and animation.frames.size == frames.size
@@ -293,7 +289,7 @@ fn checked_animation(written: Str, frames: [Frame], context: Context) -> FlatAni
   if context.media.is_empty() { return none }
 
   FlatAnimation {
-    conditions: context.heads(),
+    heads: context.heads(),
     name: syntax.identifier(names.emitted_name(context.component, name)),
     frames: flat_frames,
   }

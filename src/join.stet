@@ -50,7 +50,7 @@ fn uses_revert_rule(rule: FlatRule) -> Bool {
 }
 
 spec fn has_same_target(a: FlatRule, b: FlatRule) -> Bool {
-  a.selectors == b.selectors and a.conditions == b.conditions
+  a.selectors == b.selectors and a.heads == b.heads
 }
 
 // The declarations of those of the first `count` rules that go to this destination.
@@ -108,7 +108,7 @@ fn join_toward(take rules: List<FlatRule>, end: End) -> List<FlatRule> {
 }
 
 fn has_repeats(rules: [FlatRule]) -> Bool {
-  Set.of(rules.map(rule => (rule.conditions[..], rule.selectors[..]))).size < rules.size
+  Set.of(rules.map(rule => (rule.heads[..], rule.selectors[..]))).size < rules.size
 }
 
 // Returns each rule's place, which is the position of the rule that it will be written with. A rule
@@ -128,7 +128,7 @@ fn places_above(rules: [FlatRule]) -> List<Size> {
     invariant every key, place in latest_places {
       place < at
         and places[place] == place
-        and rules[place].conditions == key.0
+        and rules[place].heads == key.0
         and rules[place].selectors == key.1
         and not uses_revert_rule(rules[place])
     }
@@ -136,7 +136,7 @@ fn places_above(rules: [FlatRule]) -> List<Size> {
     footprint = footprint_of(rule)
     var place: Size = at
     if not uses_revert_rule(rule) {
-      edit latest = latest_places.get_or_insert((rule.conditions, rule.selectors), at)
+      edit latest = latest_places.get_or_insert((rule.heads, rule.selectors), at)
       if latest < at and last_places.last_clash(footprint) > latest { latest = at }
       place = latest
     }
@@ -200,7 +200,7 @@ fn empty_rules(rules: [FlatRule], places: [Size]) -> Joined {
 
     positions.push(kept.size)
     if places[at] == at {
-      kept.push(FlatRule { conditions: rule.conditions, selectors: rule.selectors, body: [] })
+      kept.push(FlatRule { heads: rule.heads, selectors: rule.selectors, body: [] })
     }
   }
 

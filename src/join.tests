@@ -24,7 +24,7 @@ fn selector_of(text: Str) -> FlatSelector {
 fn random_rules(seed: u64) -> List<FlatRule> {
   var rng = random.new(seed)
   List.filled_by(rng.below(24), at => FlatRule {
-    conditions: pick(edit rng, blocks).words().map(word => copy word),
+    heads: pick(edit rng, blocks).words().map(word => copy word),
     selectors: pick(edit rng, lists).words().map(selector_of),
     body: List.filled_by(1 + rng.below(4) / 3, _ => Declaration {
       property: pick(edit rng, properties),
@@ -59,7 +59,7 @@ fn reachable(rules: [FlatRule], from: Int, step: Int) -> Int? {
   var at = from + step
   while rules.get(at) is some(other) {
     if other.selectors == rules[from].selectors
-        and other.conditions == rules[from].conditions
+        and other.heads == rules[from].heads
         and not reverts(other) {
       return at
     }

@@ -21,7 +21,7 @@ pub spec fn could_compete(a: FlatRule, b: FlatRule) -> Bool {
 }
 
 pub spec fn has_same_block(a: FlatRule, b: FlatRule) -> Bool {
-  a.body == b.body and a.conditions == b.conditions
+  a.body == b.body and a.heads == b.heads
 }
 
 pub spec fn includes(merged: FlatRule, rule: FlatRule) -> Bool {
@@ -137,7 +137,7 @@ fn empty_rules(rules: [FlatRule], places: [Size]) -> Merged {
 
     positions.push(kept.size)
     if places[at] == at {
-      kept.push(FlatRule { conditions: rule.conditions, selectors: [], body: rule.body })
+      kept.push(FlatRule { heads: rule.heads, selectors: [], body: rule.body })
     }
   }
 
@@ -199,13 +199,13 @@ fn SelectorList.has_room_for(self, rule: FlatRule) -> Bool {
 
 // What rules have to have in common to merge. A browser drops a whole rule for one selector that it
 // doesn't know, so for a rule that isn't portable, that includes its list as it's written.
-type MergeKey { conditions: List<Text>, body: List<Declaration>, selectors: List<FlatSelector>? }
+type MergeKey { heads: List<Text>, body: List<Declaration>, selectors: List<FlatSelector>? }
 
 fn key_of(rule: FlatRule) -> MergeKey {
   claim has_key(rule, result)
 
   MergeKey {
-    conditions: rule.conditions,
+    heads: rule.heads,
     body: rule.body,
     selectors: if rule.is_portable() { none } else { Set.of(rule.selectors).keys() },
   }

@@ -29,7 +29,7 @@ fn padded(start: Str, size: Int) -> FlatSelector {
 fn random_rules(seed: u64) -> List<FlatRule> {
   var rng = random.new(seed)
   List.filled_by(rng.below(24), _ => FlatRule {
-    conditions: if rng.below(8) == 0 { ["print"] } else { [] },
+    heads: if rng.below(8) == 0 { ["print"] } else { [] },
     selectors: List.filled_by(1 + rng.below(6) / 4, _ => {
       selector_pool[rng.below(selector_pool.size)]
     }),
@@ -44,7 +44,7 @@ fn compete(a: FlatRule, b: FlatRule) -> Bool {
 
 fn is_partner(a: FlatRule, b: FlatRule) -> Bool {
   a.body == b.body
-    and a.conditions == b.conditions
+    and a.heads == b.heads
     and (a.selectors == b.selectors or (a.selectors + b.selectors).all(each => each.is_portable))
 }
 

@@ -95,7 +95,7 @@ spec fn Planner.is_sound(self, rules: [FlatRule]) -> Bool {
 }
 
 spec fn has_key(rule: FlatRule, key: MergeKey) -> Bool {
-  rule.conditions == key.conditions and rule.body == key.body and match key.selectors {
+  rule.heads == key.heads and rule.body == key.body and match key.selectors {
     none => is_portable(rule)
     some(list) => not is_portable(rule) and are_same_selectors(rule.selectors, list)
   }
