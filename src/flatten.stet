@@ -8,7 +8,7 @@ import ./flat { Declaration, Entry, FlatAnimation, FlatFrame, FlatRule, FlatSele
 import ./names { ComponentName, LocalAnimation, LocalClass, Names }
 import ./nesting
 import ./portability
-import ./queries { Device, Query, any_holds }
+import ./media_queries { Device, MediaQuery, any_holds }
 import ./references
 import ./selectors { LocalName, Selector }
 import ./specificity
@@ -31,7 +31,7 @@ type Context {
   defined: Frozen<Set<Text>>,
   selectors: List<Selector> = [],
   emitted: List<FlatSelector> = [],
-  media: List<Query> = queries.everywhere,
+  media: List<MediaQuery> = media_queries.everywhere,
   feature_tests: List<Condition> = [],
   container_heads: List<Text> = [],
 }
@@ -256,7 +256,7 @@ fn Context.heads(self) -> List<Text> {
   claim result == blocks_around(self)
 
   var heads = List<Text>()
-  if queries.write(@media) is some(list) { heads.push("@media {list}") }
+  if media_queries.write(@media) is some(list) { heads.push("@media {list}") }
   if not @feature_tests.is_empty() { heads.push("@supports {conditions.join(@feature_tests)}") }
   heads + @container_heads
 }
@@ -364,12 +364,12 @@ fn inside_media(written: Str, outer: Context) -> Context fails Problem {
   claim if succeeds {
     every device: Device {
       any_holds(result.media, device)
-        == (any_holds(outer.media, device) and any_holds(queries.parse(written), device))
+        == (any_holds(outer.media, device) and any_holds(media_queries.parse(written), device))
     }
   }
 
-  inner = queries.parse(written) catch e { fail outer.problem(:media, written, e.why) }
-  Context { ..outer, media: queries.combine(outer.media, inner) }
+  inner = media_queries.parse(written) catch e { fail outer.problem(:media, written, e.why) }
+  Context { ..outer, media: media_queries.combine(outer.media, inner) }
 }
 
 fn inside_supports(written: Str, outer: Context) -> Context fails Problem {

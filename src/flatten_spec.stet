@@ -123,7 +123,7 @@ spec fn blocks_around(context: Context) -> [Text] {
     + context.container_heads
 }
 
-fn media_head(context: Context) -> Text? { "@media {try queries.write(context.media)}" }
+fn media_head(context: Context) -> Text? { "@media {try media_queries.write(context.media)}" }
 
 fn supports_head(context: Context) -> Text { "@supports {conditions.join(context.feature_tests)}" }
 

@@ -48,7 +48,7 @@ test "a malformed query is refused" {
   expect parse(text) fails Invalid { .. }
 }
 
-test "conditions that were met in another order aren't another alternative" {
+test "features that were met in another order aren't another alternative" {
   list = parse("(a), (b), (c)")
   expect combine(combine(list, list), list).size == 7
 }
