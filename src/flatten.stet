@@ -3,7 +3,9 @@
 
 import ../nested_css { Component, Frame, Item, Problem, Subject }
 import ./animations
-import ./conditions { Condition }
+import ./container_queries
+import ./expressions { Expression }
+import ./feature_tests
 import ./flat { Declaration, Entry, FlatAnimation, FlatFrame, FlatRule, FlatSelector }
 import ./names { ComponentName, LocalAnimation, LocalClass, Names }
 import ./nesting
@@ -32,7 +34,7 @@ type Context {
   selectors: List<Selector> = [],
   emitted: List<FlatSelector> = [],
   media: List<MediaQuery> = media_queries.everywhere,
-  feature_tests: List<Condition> = [],
+  feature_tests: List<Expression> = [],
   container_heads: List<Text> = [],
 }
 
@@ -251,13 +253,16 @@ fn Flattened.end_body(edit self, context: Context, edit body: List<Declaration>)
 }
 
 // Returns the heads of the blocks that go around what's written here, outermost first. Container
-// queries aren't joined, since each may ask a different container.
+// queries aren't combined, since each may ask a different container.
 fn Context.heads(self) -> List<Text> {
   claim result == blocks_around(self)
 
   var heads = List<Text>()
   if media_queries.write(@media) is some(list) { heads.push("@media {list}") }
-  if not @feature_tests.is_empty() { heads.push("@supports {conditions.join(@feature_tests)}") }
+  if not @feature_tests.is_empty() {
+    heads.push("@supports {feature_tests.all_of(@feature_tests)}")
+  }
+
   heads + @container_heads
 }
 
@@ -375,12 +380,10 @@ fn inside_media(written: Str, outer: Context) -> Context fails Problem {
 fn inside_supports(written: Str, outer: Context) -> Context fails Problem {
   claim if succeeds {
     result == Context { ..outer, feature_tests: result.feature_tests }
-      and result.feature_tests == outer.feature_tests + [conditions.parse_feature_test(written)]
+      and result.feature_tests == outer.feature_tests + [feature_tests.parse(written)]
   }
 
-  inner = conditions.parse_feature_test(written) catch e {
-    fail outer.problem(:feature_test, written, e.why)
-  }
+  inner = feature_tests.parse(written) catch e { fail outer.problem(:feature_test, written, e.why) }
 
   Context { ..outer, feature_tests: outer.feature_tests + [inner] }
 }
@@ -389,10 +392,10 @@ fn inside_container(written: Str, outer: Context) -> Context fails Problem {
   claim if succeeds {
     result == Context { ..outer, container_heads: result.container_heads }
       and result.container_heads
-        == outer.container_heads + [container_head(conditions.parse_container_query(written))]
+        == outer.container_heads + [container_head(container_queries.parse(written))]
   }
 
-  inner = conditions.parse_container_query(written) catch e {
+  inner = container_queries.parse(written) catch e {
     fail outer.problem(:container, written, e.why)
   }
 

@@ -125,7 +125,9 @@ spec fn blocks_around(context: Context) -> [Text] {
 
 fn media_head(context: Context) -> Text? { "@media {try media_queries.write(context.media)}" }
 
-fn supports_head(context: Context) -> Text { "@supports {conditions.join(context.feature_tests)}" }
+fn supports_head(context: Context) -> Text {
+  "@supports {feature_tests.all_of(context.feature_tests)}"
+}
 
 fn container_head(query: Str) -> Text { "@container {query}" }
 

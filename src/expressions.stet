@@ -1,60 +1,25 @@
-// Reads and writes feature tests and container queries.
+// Reads and compacts the expressions that feature tests and container queries are made of, which
+// are terms such as `(gap: 0)` and `style(--x)` with `and`, `or` and `not` between them.
+//
+// Media queries look alike, but media_queries.stet has a looser reader for those, and says how the
+// two differ.
 
 import scan { Scanner }
 import ./syntax { Invalid, eat_keyword, expected, skip_spaces }
 
-// Compact text. One with `not` or `or` at its top needs parentheses before `and` can join it.
-pub data Condition { text: Text, needs_parentheses: Bool }
+// Compact text. One with `not` or `or` at its top needs parentheses to stand beside `and`.
+pub data Expression { text: Text, needs_parentheses: Bool }
 
-// Reads what would follow `@supports`.
-pub fn parse_feature_test(text: Str) -> Condition fails Invalid {
-  var input = scan.new(text)
-  read_to_end(edit input)
-}
-
-// Returns what follows `@supports` for tests that all have to hold.
-pub fn join(tests: [Condition]) -> Text {
-  if tests is [only] { return only.text }
-  tests.map(each => if each.needs_parentheses { "({each.text})" } else { each.text }).join(" and ")
-}
-
-// Reads what would follow `@container`, and returns it compacted.
-pub fn parse_container_query(text: Str) -> Text fails Invalid {
-  var input = scan.new(text)
-  _ = skip_spaces(edit input)
-  if is_at_unnamed_query(input) { return read_to_end(edit input).text }
-
-  name = syntax.read_identifier(edit input, "a container's name or a condition in parentheses")
-  if input.rest.starts_with("(") {
-    fail Invalid { why: "a container's name needs a space after it" }
-  }
-
-  if syntax.is_reserved(name) or is_operator(name) {
-    fail Invalid { why: "a container can't be named `{name}`" }
-  }
-
-  if not skip_spaces(edit input) { fail expected(input, "a space and a condition") }
-  "{syntax.identifier(name)} {read_to_end(edit input).text}"
-}
-
-// A function that container queries don't have is taken for a name that has lost its space. An
-// operator that has lost its space is left for `read_term` to refuse.
-fn is_at_unnamed_query(input: Scanner) -> Bool {
-  var ahead = copy input
-  function = eat_opening(edit ahead) else return is_at_operator(input, "not")
-  function.lower_ascii() is "" | "style" | "scroll-state" | "anchored" or is_operator(function)
-}
-
-fn read_to_end(edit input: Scanner) -> Condition {
-  condition = read_condition(edit input)
+pub fn read_to_end(edit input: Scanner) -> Expression {
+  expression = read_expression(edit input)
   if not input.is_at_end() { fail expected(input, "the end of the condition") }
-  condition
+  expression
 }
 
 // Reads terms with their operators, and the spaces around them.
-fn read_condition(edit input: Scanner) -> Condition {
+fn read_expression(edit input: Scanner) -> Expression {
   if eat_operator(edit input, "not") {
-    return Condition { text: "not {read_term(edit input)}", needs_parentheses: true }
+    return Expression { text: "not {read_term(edit input)}", needs_parentheses: true }
   }
 
   var terms: List<Text> = [read_term(edit input)]
@@ -64,10 +29,10 @@ fn read_condition(edit input: Scanner) -> Condition {
     fail Invalid { why: "`and` and `or` can't be mixed without parentheses" }
   }
 
-  Condition { text: terms.join(" {operator} "), needs_parentheses: operator == "or" }
+  Expression { text: terms.join(" {operator} "), needs_parentheses: operator == "or" }
 }
 
-fn is_operator(word: Str) -> Bool { word.lower_ascii() is "not" | "and" | "or" }
+pub fn is_operator(word: Str) -> Bool { word.lower_ascii() is "not" | "and" | "or" }
 
 // The space after it is required, since a browser reads `not(` as a function, which is never true.
 fn eat_operator(edit input: Scanner, operator: Str) -> Bool {
@@ -77,7 +42,7 @@ fn eat_operator(edit input: Scanner, operator: Str) -> Bool {
   is_next
 }
 
-fn is_at_operator(input: Scanner, operator: Str) -> Bool {
+pub fn is_at_operator(input: Scanner, operator: Str) -> Bool {
   var ahead = copy input
   eat_operator(edit ahead, operator)
 }
@@ -102,7 +67,7 @@ fn read_term(edit input: Scanner) -> Text {
 
 // Consumes an opening parenthesis and the name of its function, which may be empty. It leaves
 // `url(` alone, since a browser ends that by other rules.
-fn eat_opening(edit input: Scanner) -> Text? {
+pub fn eat_opening(edit input: Scanner) -> Text? {
   var ahead = input
   function = ahead.eat_chars_while(syntax.is_name_char)
   is_function = syntax.is_plain_identifier(function) and not function.equals_no_case_ascii("url")
@@ -111,7 +76,8 @@ fn eat_opening(edit input: Scanner) -> Text? {
   function
 }
 
-// Reads a feature or a condition that follows an opening parenthesis, and consumes the closing one.
+// Reads a feature or an expression that follows an opening parenthesis, and consumes the closing
+// one.
 fn read_inside(edit input: Scanner) -> Text {
   _ = skip_spaces(edit input)
   if eat_feature_name(edit input) is some(name) {
@@ -121,11 +87,11 @@ fn read_inside(edit input: Scanner) -> Text {
     return "{name}:{if had_space and value.is_empty() { " " } else { value }}"
   }
 
-  if not is_at_condition(input) { return syntax.read_parenthesized(edit input) }
+  if not is_at_expression(input) { return syntax.read_parenthesized(edit input) }
 
-  condition = read_condition(edit input)
+  expression = read_expression(edit input)
   if not input.eat(")") { fail expected(input, "`)`") }
-  condition.text
+  expression.text
 }
 
 // Consumes a name and its colon. That's the only colon whose spaces are sure to mean nothing.
@@ -139,8 +105,8 @@ fn eat_feature_name(edit input: Scanner) -> Text? {
   name
 }
 
-// A function may start a condition, or a range such as `calc(1em + 1px) < width`.
-fn is_at_condition(input: Scanner) -> Bool {
+// A function may start an expression, or a range such as `calc(1em + 1px) < width`.
+fn is_at_expression(input: Scanner) -> Bool {
   var ahead = copy input
   function = eat_opening(edit ahead) else return is_at_operator(input, "not")
   if function.is_empty() { return true }
