@@ -1,8 +1,8 @@
 // Joins rules that have the same selectors and conditions, where the cascade can't notice.
 
+import ./competition { could_compete, describes, footprint_of }
 import ./flat { Declaration, FlatRule, FlatSelector }
 import ./footprints { Footprint, LastPlaces }
-import ./merge { could_compete, footprint_of }
 import ./syntax
 
 part join_proofs

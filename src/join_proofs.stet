@@ -28,7 +28,7 @@ spec fn is_safe_so_far(rules: [FlatRule], places: [Size]) -> Bool {
 
 spec fn is_recorded(rule: FlatRule, place: Int, last_places: LastPlaces) -> Bool {
   any footprint: Footprint {
-    merge.describes(footprint, rule) and last_places.covers(footprint, place)
+    describes(footprint, rule) and last_places.covers(footprint, place)
   }
 }
 

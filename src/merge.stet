@@ -1,24 +1,10 @@
 // Merges rules that have equal bodies, where the cascade can't notice.
 
+import ./competition { could_compete, describes, footprint_of }
 import ./flat { Declaration, FlatRule, FlatSelector }
-import ./footprints { Footprint, LastPlaces, could_tie }
-import ./properties
+import ./footprints { Footprint, LastPlaces }
 
 part merge_proofs
-
-pub spec fn could_set(declaration: Declaration, longhand: Text) -> Bool {
-  properties.longhands(declaration.property) is not some(longhands) or longhands.has(longhand)
-}
-
-// Whether two rules could set the same property at equal specificity.
-pub spec fn could_compete(a: FlatRule, b: FlatRule) -> Bool {
-  (any x in a.selectors {
-    any y in b.selectors { could_tie(x.specificity, y.specificity) }
-  })
-    and any longhand: Text {
-      (any x in a.body { could_set(x, longhand) }) and any y in b.body { could_set(y, longhand) }
-    }
-}
 
 pub spec fn has_same_block(a: FlatRule, b: FlatRule) -> Bool {
   a.body == b.body and a.heads == b.heads
@@ -247,9 +233,12 @@ fn Planner.place_next(edit self, rules: [FlatRule]) {
   key = key_of(rule)
   if @latest_groups.get(key) is some(index) and @groups[index].list.has_room_for(rule) {
     place = @groups[index].place
-    if @last_places.last_clash(footprint) <= place { return @join(rules, footprint, index, place) }
+    if @last_places.last_clash(footprint) <= place {
+      return @add_to_group(rules, footprint, index, place)
+    }
+
     if @last_places.last_clash(@groups[index].footprint) <= place {
-      return @join(rules, footprint, index, at)
+      return @add_to_group(rules, footprint, index, at)
     }
   }
 
@@ -278,7 +267,13 @@ fn Planner.start_group(
 }
 
 // Adds the next rule to a group, which then stands at `place`.
-fn Planner.join(edit self, rules: [FlatRule], footprint: Footprint, index: Size, place: Size) {
+fn Planner.add_to_group(
+  edit self,
+  rules: [FlatRule],
+  footprint: Footprint,
+  index: Size,
+  place: Size,
+) {
   proved require @group_of.size < rules.size and @is_sound(rules) and index < @groups.size
   proved require describes(footprint, rules[@group_of.size])
   proved require can_be_one_rule(rules[@group_of.size], rules[@groups[index].place])
@@ -292,19 +287,4 @@ fn Planner.join(edit self, rules: [FlatRule], footprint: Footprint, index: Size,
   group.footprint.add_specificities(footprint.specificities)
   @last_places.record(group.footprint, place)
   @group_of.push(index)
-}
-
-pub fn footprint_of(rule: FlatRule) -> Footprint {
-  claim describes(result, rule)
-
-  var footprint = Footprint { specificities: [], longhands: [] }
-  for selector in rule.selectors { footprint.specificities.push_unique(selector.specificity) }
-  for declaration in rule.body {
-    match properties.longhands(declaration.property) {
-      some(longhands) => for longhand in longhands { footprint.longhands.push(longhand) }
-      none => footprint.longhands.push(none)
-    }
-  }
-
-  footprint
 }

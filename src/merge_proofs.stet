@@ -6,8 +6,8 @@ spec fn can_be_one_rule(a: FlatRule, b: FlatRule) -> Bool {
   has_same_block(a, b) and can_share_a_list(a, b)
 }
 
-// Each rule stays where it is or joins one like it that does, and no two rules that could compete
-// change their order.
+// Each rule stays where it is or merges with one like it that does, and no two rules that could
+// compete change their order.
 spec fn is_safe(rules: [FlatRule], places: [Size]) -> Bool {
   places.size == rules.size
     and (every at, place in places {
@@ -46,27 +46,6 @@ spec fn are_gathered(
     has_same_block(rule, before[destination]) and every selector: FlatSelector {
       rule.selectors.has(selector) == is_sent(selector, destination, rules, destinations, count)
     }
-  }
-}
-
-pub spec fn describes(footprint: Footprint, rule: FlatRule) -> Bool {
-  (every selector in rule.selectors { footprint.specificities.has(selector.specificity) })
-    and lists_longhands(footprint.longhands, rule.body)
-}
-
-spec fn lists_longhands(listed: [Text?], body: [Declaration]) -> Bool {
-  every declaration in body {
-    every longhand: Text {
-      if could_set(declaration, longhand) { listed.has(none) or listed.has(some(longhand)) }
-    }
-  }
-}
-
-pub proof fn competing_rules_clash(a: FlatRule, b: FlatRule, of_a: Footprint, of_b: Footprint) {
-  about could_compete(a, b), describes(of_a, a), describes(of_b, b)
-
-  claim if describes(of_a, a) and describes(of_b, b) and could_compete(a, b) {
-    footprints.could_clash(of_a, of_b) and footprints.could_clash(of_b, of_a)
   }
 }
 

@@ -61,7 +61,7 @@ test "specificity is that of the whole selector, once its parents are filled in"
   expect css_of([heavier, nested, heavier]) == css_of([heavier]) + css_of([nested])
 }
 
-test "a selector that has joined a group counts when the group moves, and where it lands" {
+test "a selector that has merged into a group counts when the group moves, and where it lands" {
   css = css_of_rules(["a top:0", "#b top:0", "#c top:1px", "#d top:0"])
   expect css == `a,#b{top:0}#c{top:1px}#d{top:0}`
 
