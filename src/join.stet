@@ -1,45 +1,34 @@
 // Joins rules that have the same selectors and conditions, where the cascade can't notice.
 
-import ./competition { could_compete, describes, footprint_of }
+import ./competition { describes, footprint_of }
 import ./flat { Declaration, FlatRule, FlatSelector }
 import ./footprints { Footprint, LastPlaces }
+import ./regrouping { Regrouped, is_safe, is_safe_so_far }
 import ./syntax
 
 part join_proofs
 
-// `destinations` says which of the joined rules each of the original ones is part of.
-pub data Joined { rules: List<FlatRule>, destinations: List<Size> }
-
-// No rule passes another that could set the same property at equal specificity.
-pub spec fn Joined.keeps_order(self, rules: [FlatRule]) -> Bool {
-  @destinations.size == rules.size and every later in 0..rules.size {
-    every earlier in 0..later {
-      if could_compete(rules[earlier], rules[later]) {
-        @destinations[earlier] <= @destinations[later]
-      }
-    }
-  }
-}
-
 // Every rule keeps its list of selectors and its conditions.
-pub spec fn Joined.keeps_selectors(self, rules: [FlatRule]) -> Bool {
-  @destinations.size == rules.size and every at, destination in @destinations {
-    destination < @rules.size and has_same_target(@rules[destination], rules[at])
+spec fn keeps_selectors(joined: Regrouped, rules: [FlatRule]) -> Bool {
+  joined.destinations.size == rules.size and every at, destination in joined.destinations {
+    destination < joined.rules.size and has_same_target(joined.rules[destination], rules[at])
   }
 }
 
 // A joined rule has just the declarations of its parts, in their order and with any repeats.
-pub spec fn Joined.keeps_declarations(self, rules: [FlatRule]) -> Bool {
-  @destinations.size == rules.size and every destination, joined in @rules {
-    joined.body == sent_to(destination, rules, @destinations, rules.size)
+spec fn keeps_declarations(joined: Regrouped, rules: [FlatRule]) -> Bool {
+  joined.destinations.size == rules.size and every destination, each in joined.rules {
+    each.body == sent_to(destination, rules, joined.destinations, rules.size)
   }
 }
 
 // A rule that could roll itself back takes no other rule's declarations with it.
-pub spec fn Joined.keeps_reverts_apart(self, rules: [FlatRule]) -> Bool {
-  @destinations.size == rules.size and every at, rule in rules {
+spec fn keeps_reverts_apart(joined: Regrouped, rules: [FlatRule]) -> Bool {
+  joined.destinations.size == rules.size and every at, rule in rules {
     every other in 0..rules.size {
-      if uses_revert_rule(rule) and other != at { @destinations[other] != @destinations[at] }
+      if uses_revert_rule(rule) and other != at {
+        joined.destinations[other] != joined.destinations[at]
+      }
     }
   }
 }
@@ -66,12 +55,12 @@ spec fn sent_to(
 }
 
 pub spec fn is_join_of(after: [FlatRule], before: [FlatRule]) -> Bool {
-  any joined: Joined {
+  any joined: Regrouped {
     joined.rules == after
       and joined.keeps_order(before)
-      and joined.keeps_selectors(before)
-      and joined.keeps_declarations(before)
-      and joined.keeps_reverts_apart(before)
+      and keeps_selectors(joined, before)
+      and keeps_declarations(joined, before)
+      and keeps_reverts_apart(joined, before)
   }
 }
 
@@ -111,16 +100,16 @@ fn has_repeats(rules: [FlatRule]) -> Bool {
   Set.of(rules.map(rule => (rule.heads[..], rule.selectors[..]))).size < rules.size
 }
 
-// Returns each rule's place, which is the position of the rule that it will be written with. A rule
-// moves up to the latest place with its selectors and conditions if nothing between could clash.
-// One that uses `revert-rule` stays where it is, and is no place for another.
+// Returns each rule's place. A rule moves up to the latest place with its selectors and conditions
+// if nothing between could clash. One that uses `revert-rule` stays where it is, and is no place
+// for another.
 fn places_above(rules: [FlatRule]) -> List<Size> {
-  claim is_safe(rules, result)
+  claim is_safe(rules, result) and can_join_at(rules, result)
 
   var places = List<Size>(), last_places = LastPlaces.new()
   var latest_places = Map<(List<Text>, List<FlatSelector>), Size>()
   for at, rule in rules {
-    invariant places.size == at and is_safe_so_far(rules, places)
+    invariant places.size == at and is_safe_so_far(rules, places) and can_join_at(rules, places)
     invariant every each, place in places {
       place <= each and is_recorded(rules[each], place, last_places)
     }
@@ -150,7 +139,7 @@ fn places_above(rules: [FlatRule]) -> List<Size> {
 
 // Moving down is moving up in a sheet that's read backward.
 fn places_below(rules: [FlatRule]) -> List<Size> {
-  claim is_safe(rules, result)
+  claim is_safe(rules, result) and can_join_at(rules, result)
 
   last = rules.size - 1
   mirrored = places_above(rules.reversed())
@@ -158,15 +147,15 @@ fn places_below(rules: [FlatRule]) -> List<Size> {
 }
 
 // Makes one rule at each place, with the bodies of the rules that go there.
-fn gather(rules: [FlatRule], places: [Size]) -> Joined {
-  proved require is_safe(rules, places)
+fn gather(rules: [FlatRule], places: [Size]) -> Regrouped {
+  proved require is_safe(rules, places) and can_join_at(rules, places)
 
   claim result.keeps_order(rules)
-  claim result.keeps_selectors(rules)
-  claim result.keeps_declarations(rules)
-  claim result.keeps_reverts_apart(rules)
+  claim keeps_selectors(result, rules)
+  claim keeps_declarations(result, rules)
+  claim keeps_reverts_apart(result, rules)
 
-  var joined = empty_rules(rules, places)
+  var joined = regrouping.empty_rules(rules, places, without_body)
   for at, rule in rules {
     invariant every destination, each in joined.rules {
       each.body == sent_to(destination, rules, joined.destinations, at)
@@ -178,31 +167,6 @@ fn gather(rules: [FlatRule], places: [Size]) -> Joined {
   joined
 }
 
-// Returns the joined rules, with no declarations yet.
-fn empty_rules(rules: [FlatRule], places: [Size]) -> Joined {
-  proved require is_safe(rules, places)
-
-  claim result.keeps_order(rules)
-  claim result.keeps_selectors(rules)
-  claim result.keeps_reverts_apart(rules)
-  claim every rule in result.rules { rule.body.is_empty() }
-
-  var kept = List<FlatRule>(), positions = List<Size>()
-  for at, rule in rules {
-    invariant positions.size == at and every each in kept { each.body.is_empty() }
-    invariant every a in 0..at {
-      if places[a] == a {
-        positions[a] < kept.size
-          and has_same_target(kept[positions[a]], rules[a])
-          and every b in a + 1..at { positions[a] < positions[b] }
-      }
-    }
-
-    positions.push(kept.size)
-    if places[at] == at {
-      kept.push(FlatRule { heads: rule.heads, selectors: rule.selectors, body: [] })
-    }
-  }
-
-  Joined { rules: kept, destinations: places.map(place => positions[place]) }
+fn without_body(rule: FlatRule) -> FlatRule {
+  FlatRule { heads: rule.heads, selectors: rule.selectors, body: [] }
 }

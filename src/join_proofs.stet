@@ -2,28 +2,13 @@
 
 part of join
 
-spec fn can_be_one_rule(a: FlatRule, b: FlatRule) -> Bool {
+spec fn can_join(a: FlatRule, b: FlatRule) -> Bool {
   has_same_target(a, b) and not uses_revert_rule(a) and not uses_revert_rule(b)
 }
 
-// Each rule stays where it is or joins one like it that does, and no two rules that could compete
-// change their order.
-spec fn is_safe(rules: [FlatRule], places: [Size]) -> Bool {
-  places.size == rules.size and is_safe_so_far(rules, places)
-}
-
-spec fn is_safe_so_far(rules: [FlatRule], places: [Size]) -> Bool {
-  places.size <= rules.size
-    and (every at, place in places {
-      place < places.size
-        and places[place] == place
-        and (place == at or can_be_one_rule(rules[at], rules[place]))
-    })
-    and every later in 0..places.size {
-      every earlier in 0..later {
-        if could_compete(rules[earlier], rules[later]) { places[earlier] <= places[later] }
-      }
-    }
+// Each rule that moves can be joined with the one at its place.
+spec fn can_join_at(rules: [FlatRule], places: [Size]) -> Bool {
+  every at, place in places { place == at or can_join(rules[at], rules[place]) }
 }
 
 spec fn is_recorded(rule: FlatRule, place: Int, last_places: LastPlaces) -> Bool {
@@ -37,7 +22,7 @@ proof fn leaving_alone_is_a_join(rules: List<FlatRule>) {
 
   claim is_join_of(rules, rules)
 
-  joined = Joined { rules, destinations: List.filled_by(rules.size, at => at) }
+  joined = Regrouped { rules, destinations: List.filled_by(rules.size, at => at) }
   prove every at in 0..rules.size {
     sent_to(at, rules, joined.destinations, rules.size) == rules[at].body
   } by {
@@ -72,8 +57,8 @@ proof fn sends_just_its_parts(
   }
 }
 
-proof fn joining_keeps_declarations(joined: Joined, rules: [FlatRule]) {
-  require joined.keeps_selectors(rules) and joined.keeps_declarations(rules)
+proof fn joining_keeps_declarations(joined: Regrouped, rules: [FlatRule]) {
+  require keeps_selectors(joined, rules) and keeps_declarations(joined, rules)
 
   claim flat.give_the_same(joined.rules, rules)
 

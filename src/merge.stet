@@ -3,6 +3,7 @@
 import ./competition { could_compete, describes, footprint_of }
 import ./flat { Declaration, FlatRule, FlatSelector }
 import ./footprints { Footprint, LastPlaces }
+import ./regrouping { Regrouped, is_safe }
 
 part merge_proofs
 
@@ -27,44 +28,30 @@ spec fn are_same_selectors(a: [FlatSelector], b: [FlatSelector]) -> Bool {
   every selector: FlatSelector { a.has(selector) == b.has(selector) }
 }
 
-// `destinations` says which of the merged rules each of the original ones became.
-pub data Merged { rules: List<FlatRule>, destinations: List<Size> }
-
-// No declaration passes another that could set the same property at equal specificity.
-pub spec fn Merged.keeps_order(self, rules: [FlatRule]) -> Bool {
-  @destinations.size == rules.size and every later in 0..rules.size {
-    every earlier in 0..later {
-      if could_compete(rules[earlier], rules[later]) {
-        @destinations[earlier] <= @destinations[later]
-      }
-    }
-  }
-}
-
 // Every selector keeps its body and its conditions.
-pub spec fn Merged.keeps_bodies(self, rules: [FlatRule]) -> Bool {
-  @destinations.size == rules.size and every at, rule in rules {
-    destination = @destinations[at]
-    destination < @rules.size and includes(@rules[destination], rule)
+spec fn keeps_bodies(merged: Regrouped, rules: [FlatRule]) -> Bool {
+  merged.destinations.size == rules.size and every at, rule in rules {
+    destination = merged.destinations[at]
+    destination < merged.rules.size and includes(merged.rules[destination], rule)
   }
 }
 
 // No selector gains a body.
-pub spec fn Merged.adds_nothing(self, rules: [FlatRule]) -> Bool {
-  @destinations.size == rules.size and every destination, merged in @rules {
-    every selector in merged.selectors {
+spec fn adds_nothing(merged: Regrouped, rules: [FlatRule]) -> Bool {
+  merged.destinations.size == rules.size and every destination, each in merged.rules {
+    every selector in each.selectors {
       any at, rule in rules {
-        @destinations[at] == destination and rule.selectors.has(selector)
+        merged.destinations[at] == destination and rule.selectors.has(selector)
       }
     }
   }
 }
 
 // A selector that a browser might drop takes no other list down with it.
-pub spec fn Merged.keeps_unportable_apart(self, rules: [FlatRule]) -> Bool {
-  @destinations.size == rules.size and every later in 0..rules.size {
+spec fn keeps_unportable_apart(merged: Regrouped, rules: [FlatRule]) -> Bool {
+  merged.destinations.size == rules.size and every later in 0..rules.size {
     every earlier in 0..later {
-      if @destinations[earlier] == @destinations[later] {
+      if merged.destinations[earlier] == merged.destinations[later] {
         can_share_a_list(rules[earlier], rules[later])
       }
     }
@@ -72,62 +59,30 @@ pub spec fn Merged.keeps_unportable_apart(self, rules: [FlatRule]) -> Bool {
 }
 
 pub spec fn is_merge_of(after: [FlatRule], before: [FlatRule]) -> Bool {
-  any merged: Merged {
+  any merged: Regrouped {
     merged.rules == after
       and merged.keeps_order(before)
-      and merged.keeps_bodies(before)
-      and merged.adds_nothing(before)
-      and merged.keeps_unportable_apart(before)
+      and keeps_bodies(merged, before)
+      and adds_nothing(merged, before)
+      and keeps_unportable_apart(merged, before)
   }
 }
 
-pub fn merge(rules: [FlatRule]) -> Merged {
+pub fn merge(rules: [FlatRule]) -> Regrouped {
   claim result.keeps_order(rules)
-  claim result.keeps_bodies(rules)
-  claim result.adds_nothing(rules)
-  claim result.keeps_unportable_apart(rules)
+  claim keeps_bodies(result, rules)
+  claim adds_nothing(result, rules)
+  claim keeps_unportable_apart(result, rules)
   claim flat.give_the_same(result.rules, rules)
 
   places = plan(rules)
-  var merged = empty_rules(rules, places)
+  var merged = regrouping.empty_rules(rules, places, without_selectors)
   add_selectors(edit merged.rules, rules, merged.destinations)
   merged
 }
 
-// Returns the merged rules, with no selectors yet.
-fn empty_rules(rules: [FlatRule], places: [Size]) -> Merged {
-  proved require is_safe(rules, places)
-
-  claim result.destinations.size == rules.size
-  claim every rule in result.rules { rule.selectors.is_empty() }
-  claim every at, destination in result.destinations {
-    destination < result.rules.size and has_same_block(result.rules[destination], rules[at])
-  }
-
-  claim every a in 0..rules.size {
-    every b in 0..rules.size {
-      (places[a] <= places[b]) == (result.destinations[a] <= result.destinations[b])
-    }
-  }
-
-  var kept = List<FlatRule>(), positions = List<Size>()
-  for at, rule in rules {
-    invariant positions.size == at and every each in kept { each.selectors.is_empty() }
-    invariant every a in 0..at {
-      if places[a] == a {
-        positions[a] < kept.size
-          and has_same_block(kept[positions[a]], rules[a])
-          and every b in a + 1..at { positions[a] < positions[b] }
-      }
-    }
-
-    positions.push(kept.size)
-    if places[at] == at {
-      kept.push(FlatRule { heads: rule.heads, selectors: [], body: rule.body })
-    }
-  }
-
-  Merged { rules: kept, destinations: places.map(place => positions[place]) }
+fn without_selectors(rule: FlatRule) -> FlatRule {
+  FlatRule { heads: rule.heads, selectors: [], body: rule.body }
 }
 
 fn add_selectors(edit merged: List<FlatRule>, rules: [FlatRule], destinations: [Size]) {
@@ -205,9 +160,9 @@ type Planner {
   last_places: LastPlaces,
 }
 
-// Returns each rule's place, which is the position of the rule that it will be written with.
+// Returns each rule's place.
 fn plan(rules: [FlatRule]) -> List<Size> {
-  claim is_safe(rules, result)
+  claim is_safe(rules, result) and can_merge_at(rules, result)
 
   var planner = Planner { last_places: LastPlaces.new() }
   for at in 0..rules.size {
@@ -276,7 +231,7 @@ fn Planner.add_to_group(
 ) {
   proved require @group_of.size < rules.size and @is_sound(rules) and index < @groups.size
   proved require describes(footprint, rules[@group_of.size])
-  proved require can_be_one_rule(rules[@group_of.size], rules[@groups[index].place])
+  proved require can_merge(rules[@group_of.size], rules[@groups[index].place])
   proved require @can_meet_at(rules, index, place)
 
   claim @group_of.size == old @group_of.size + 1 and @is_sound(rules)

@@ -2,24 +2,13 @@
 
 part of merge
 
-spec fn can_be_one_rule(a: FlatRule, b: FlatRule) -> Bool {
+spec fn can_merge(a: FlatRule, b: FlatRule) -> Bool {
   has_same_block(a, b) and can_share_a_list(a, b)
 }
 
-// Each rule stays where it is or merges with one like it that does, and no two rules that could
-// compete change their order.
-spec fn is_safe(rules: [FlatRule], places: [Size]) -> Bool {
-  places.size == rules.size
-    and (every at, place in places {
-      place < rules.size
-        and places[place] == place
-        and (place == at or can_be_one_rule(rules[at], rules[place]))
-    })
-    and every later in 0..rules.size {
-      every earlier in 0..later {
-        if could_compete(rules[earlier], rules[later]) { places[earlier] <= places[later] }
-      }
-    }
+// Each rule that moves can merge with the one at its place.
+spec fn can_merge_at(rules: [FlatRule], places: [Size]) -> Bool {
+  every at, place in places { place == at or can_merge(rules[at], rules[place]) }
 }
 
 // Whether one of the first `count` rules has this selector and goes to this destination.
@@ -61,7 +50,7 @@ spec fn Planner.is_sound(self, rules: [FlatRule]) -> Bool {
     })
     and (every at in 0..@group_of.size { describes(@groups[@group_of[at]].footprint, rules[at]) })
     and (every at in 0..@group_of.size {
-      @place_of(at) == at or can_be_one_rule(rules[at], rules[@place_of(at)])
+      @place_of(at) == at or can_merge(rules[at], rules[@place_of(at)])
     })
     and (every key, index in @latest_groups {
       index < @groups.size and has_key(rules[@groups[index].place], key)
