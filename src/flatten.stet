@@ -1,19 +1,14 @@
 // Turns components into a list of flat rules, with the declarations in the order they were written,
 // and a list of their animations.
 
-import ../nested_css { Component, Frame, Item, Problem, Subject }
+import ../nested_css { Component, Frame, Item, Problem }
 import ./animations
-import ./container_queries
-import ./expressions { Expression }
-import ./feature_tests
-import ./flat { Declaration, Entry, FlatAnimation, FlatFrame, FlatRule, FlatSelector }
+import ./contexts { Context, inside_container, inside_media, inside_rule, inside_supports }
+import ./flat { Declaration, Entry, FlatAnimation, FlatFrame, FlatRule }
+import ./media_queries { Device, any_holds }
 import ./names { ComponentName, LocalAnimation, LocalClass, Names }
-import ./nesting
-import ./portability
-import ./media_queries { Device, MediaQuery, any_holds }
 import ./references
-import ./selectors { LocalName, Selector }
-import ./specificity
+import ./selectors { LocalName }
 import ./syntax
 
 part flatten_spec
@@ -23,19 +18,6 @@ pub data Flattened {
   names: Names,
   animations: List<FlatAnimation>,
   animation_names: Names,
-}
-
-// What surrounds an item. Its selectors still have their local classes, which `&-active` may
-// lengthen, and `emitted` has the same selectors as they go in the sheet. `defined` has all of the
-// component's animations, since a value may name one before its definition.
-type Context {
-  component: ComponentName,
-  defined: Frozen<Set<Text>>,
-  selectors: List<Selector> = [],
-  emitted: List<FlatSelector> = [],
-  media: List<MediaQuery> = media_queries.everywhere,
-  feature_tests: List<Expression> = [],
-  container_heads: List<Text> = [],
 }
 
 pub fn flatten(components: [Component]) -> Flattened fails Problem {
@@ -91,7 +73,7 @@ pub fn flatten(components: [Component]) -> Flattened fails Problem {
     // Two components with one name would share their local classes.
     if not seen.add(component.name) { fail bad_name(component, "another component has it too") }
 
-    context = Context.new(name, component.items)
+    context = new_context(name, component.items)
     flattened.add_block(component.items, context)
     list_animations(edit flattened.animation_names, context)
   }
@@ -123,7 +105,7 @@ fn bad_name(component: Component, why: Str) -> Problem {
   Problem { component: component.name, subject: :component_name, text: component.name, why }
 }
 
-fn Context.new(component: ComponentName, items: [Item]) -> Context {
+fn new_context(component: ComponentName, items: [Item]) -> Context {
   var defined = Set<Text>()
   add_defined(edit defined, items)
   Context { component, defined: Frozen.of(defined) }
@@ -147,10 +129,6 @@ fn add_defined(edit defined: Set<Text>, items: [Item]) {
       }
     }
   }
-}
-
-fn Context.problem(self, subject: Subject, text: Str, why: Str) -> Problem {
-  Problem { component: @component, subject, text, why }
 }
 
 fn Flattened.add_block(edit self, items: [Item], context: Context) fails Problem {
@@ -252,20 +230,6 @@ fn Flattened.end_body(edit self, context: Context, edit body: List<Declaration>)
   }
 }
 
-// Returns the heads of the blocks that go around what's written here, outermost first. Container
-// queries aren't combined, since each may ask a different container.
-fn Context.heads(self) -> List<Text> {
-  claim result == blocks_around(self)
-
-  var heads = List<Text>()
-  if media_queries.write(@media) is some(list) { heads.push("@media {list}") }
-  if not @feature_tests.is_empty() {
-    heads.push("@supports {feature_tests.all_of(@feature_tests)}")
-  }
-
-  heads + @container_heads
-}
-
 // Returns none if its conditions can't hold.
 fn checked_animation(written: Str, frames: [Frame], context: Context) -> FlatAnimation?
     fails Problem {
@@ -274,7 +238,7 @@ fn checked_animation(written: Str, frames: [Frame], context: Context) -> FlatAni
   }
 
   claim if succeeds and result is some(animation) {
-    animation.heads == blocks_around(context)
+    animation.heads == contexts.heads_around(context)
       and animation.name
         == syntax.identifier(names.emitted_name(context.component, animations.parse_name(written)))
       and animation.frames.size == frames.size
@@ -322,84 +286,6 @@ fn frame_body(items: [Item], context: Context) -> List<Declaration> fails Proble
     :container(written, _) => fail context.problem(:container, written, misplaced)
     :keyframes(written, _) => fail context.problem(:animation, written, misplaced)
   })
-}
-
-fn inside_rule(written: Str, outer: Context) -> Context fails Problem {
-  claim if succeeds {
-    result == Context { ..outer, selectors: result.selectors, emitted: result.emitted }
-  }
-
-  claim if succeeds {
-    result.selectors == nesting.expand(selectors.parse(written), outer.selectors)
-  }
-
-  claim if succeeds {
-    result.emitted.size == result.selectors.size and every at, selector in result.selectors {
-      result.emitted[at] == emit(selector, outer.component)
-    }
-  }
-
-  expanded = nesting.expand(selectors.parse(written), outer.selectors) catch e {
-    fail outer.problem(:selector, written, e.why)
-  }
-
-  emitted = expanded.map(selector => emit(selector, outer.component))
-  Context { ..outer, selectors: expanded, emitted }
-}
-
-fn emit(selector: Selector, component: ComponentName) -> FlatSelector {
-  // What the merge is told is true of the very selector that's written in the sheet.
-  claim if names.renamed(selector, component) returns tree {
-    names.is_renamed(tree, selector, component)
-      and result.text == selectors.write(tree)
-      and specificity.agrees(result.specificity, specificity.weight(tree))
-      and result.is_portable == portability.is_portable(tree)
-  }
-
-  renamed = names.renamed(selector, component)
-  FlatSelector {
-    text: selectors.write(renamed),
-    specificity: specificity.of(renamed),
-    is_portable: portability.is_portable(renamed),
-  }
-}
-
-fn inside_media(written: Str, outer: Context) -> Context fails Problem {
-  claim if succeeds { result == Context { ..outer, media: result.media } }
-  claim if succeeds {
-    every device: Device {
-      any_holds(result.media, device)
-        == (any_holds(outer.media, device) and any_holds(media_queries.parse(written), device))
-    }
-  }
-
-  inner = media_queries.parse(written) catch e { fail outer.problem(:media, written, e.why) }
-  Context { ..outer, media: media_queries.combine(outer.media, inner) }
-}
-
-fn inside_supports(written: Str, outer: Context) -> Context fails Problem {
-  claim if succeeds {
-    result == Context { ..outer, feature_tests: result.feature_tests }
-      and result.feature_tests == outer.feature_tests + [feature_tests.parse(written)]
-  }
-
-  inner = feature_tests.parse(written) catch e { fail outer.problem(:feature_test, written, e.why) }
-
-  Context { ..outer, feature_tests: outer.feature_tests + [inner] }
-}
-
-fn inside_container(written: Str, outer: Context) -> Context fails Problem {
-  claim if succeeds {
-    result == Context { ..outer, container_heads: result.container_heads }
-      and result.container_heads
-        == outer.container_heads + [container_head(container_queries.parse(written))]
-  }
-
-  inner = container_queries.parse(written) catch e {
-    fail outer.problem(:container, written, e.why)
-  }
-
-  Context { ..outer, container_heads: outer.container_heads + ["@container {inner}"] }
 }
 
 // Returns a declaration in the one spelling that bodies are compared by.

@@ -1,4 +1,8 @@
-// What a component's source says, for claims. Nothing here runs.
+// What a component's source says, for claims. Only claims call anything here.
+//
+// The few functions that aren't `spec fn`s each wrap code that may refuse its input. A proof reads
+// an ordinary function with an optional result as none if that code doesn't return, where a
+// `spec fn` would need a proof that it always does.
 
 part of flatten
 
@@ -29,7 +33,7 @@ fn top_context(component: Component) -> Context? {
     }
   }
 
-  Context.new(try ComponentName.of(component.name), component.items)
+  new_context(try ComponentName.of(component.name), component.items)
 }
 
 // Whether a rule of the class's component has it in a selector, once `&` is expanded.
@@ -113,23 +117,8 @@ spec fn item_entries(item: Item, outer: Context) -> [Entry] {
 
 spec fn applied(body: [Declaration], context: Context) -> [Entry] {
   if body.size == 0 or context.media.is_empty() { return [] }
-  flat.body_entries(blocks_around(context), context.emitted, body)
+  flat.body_entries(contexts.heads_around(context), context.emitted, body)
 }
-
-// The media conditions go outermost, then all the feature tests, and then each container query.
-spec fn blocks_around(context: Context) -> [Text] {
-  (if media_head(context) is some(head) { [head] } else { [] })
-    + (if context.feature_tests.is_empty() { [] } else { [supports_head(context)] })
-    + context.container_heads
-}
-
-fn media_head(context: Context) -> Text? { "@media {try media_queries.write(context.media)}" }
-
-fn supports_head(context: Context) -> Text {
-  "@supports {feature_tests.all_of(context.feature_tests)}"
-}
-
-fn container_head(query: Str) -> Text { "@container {query}" }
 
 fn tidied(written: Declaration, context: Context) -> Declaration? {
   checked(written, context) catch _ { return none }
