@@ -4,10 +4,10 @@
 import ../nested_css { Component, Frame, Item, Problem }
 import ./animations
 import ./contexts { Context, inside_container, inside_media, inside_rule, inside_supports }
+import ./declarations
 import ./flat { Declaration, Entry, FlatAnimation, FlatFrame, FlatRule }
 import ./media_queries { Device, any_holds }
 import ./names { ComponentName, LocalAnimation, LocalClass, Names }
-import ./references
 import ./selectors { LocalName }
 import ./syntax
 
@@ -193,7 +193,7 @@ fn Flattened.add_item(edit self, item: Item, context: Context, edit body: List<D
         fail context.problem(:property, declaration.property, "it isn't inside a rule")
       }
 
-      body.push(checked(declaration, context))
+      body.push(declarations.normalized(declaration, context))
     }
     :keyframes(name, frames) => if checked_animation(name, frames, context) is some(animation) {
       @animations.push(animation)
@@ -223,10 +223,10 @@ fn Flattened.add_item(edit self, item: Item, context: Context, edit body: List<D
 fn Flattened.end_body(edit self, context: Context, edit body: List<Declaration>) {
   claim body.is_empty() and flat.entries(@rules) == (old self).so_far(old body, context)
 
-  declarations = replace(edit body, [])
+  ended = replace(edit body, [])
   can_apply = not context.media.is_empty()
-  if can_apply and not declarations.is_empty() {
-    @rules.push(FlatRule { heads: context.heads(), selectors: context.emitted, body: declarations })
+  if can_apply and not ended.is_empty() {
+    @rules.push(FlatRule { heads: context.heads(), selectors: context.emitted, body: ended })
   }
 }
 
@@ -278,7 +278,7 @@ fn frame_body(items: [Item], context: Context) -> List<Declaration> fails Proble
     :declaration(written) if written.is_important => {
       fail context.problem(:property, written.property, "it can't be `!important` in a frame")
     }
-    :declaration(written) => [checked(written, context)]
+    :declaration(written) => [declarations.normalized(written, context)]
     :mixin(inner) => frame_body(inner, context)
     :rule(written, _) => fail context.problem(:selector, written, misplaced)
     :media(written, _) => fail context.problem(:media, written, misplaced)
@@ -286,46 +286,4 @@ fn frame_body(items: [Item], context: Context) -> List<Declaration> fails Proble
     :container(written, _) => fail context.problem(:container, written, misplaced)
     :keyframes(written, _) => fail context.problem(:animation, written, misplaced)
   })
-}
-
-// Returns a declaration in the one spelling that bodies are compared by.
-fn checked(written: Declaration, context: Context) -> Declaration fails Problem {
-  claim if succeeds {
-    result.is_important == written.is_important
-      and result.value
-        == if references.takes_animation_names(result.property) {
-          references.renamed(syntax.tidy(written.value), context.defined, context.component)
-        } else {
-          syntax.tidy(written.value)
-        }
-      and result.property
-        == if written.property.starts_with("--") {
-          written.property
-        } else {
-          written.property.lower_ascii()
-        }
-  }
-
-  if not syntax.is_plain_identifier(written.property) {
-    fail context.problem(:property, written.property, "it isn't a property's name")
-  }
-
-  value = syntax.tidy(written.value) catch e { fail context.problem(:value, written.value, e.why) }
-
-  // Only a custom property can be empty, and only its name has a case.
-  if written.property.starts_with("--") { return Declaration { ..written, value } }
-  if value.is_empty() {
-    fail context.problem(:value, written.value, "{written.property} needs one")
-  }
-
-  property = written.property.lower_ascii()
-  if not references.takes_animation_names(property) {
-    return Declaration { ..written, property, value }
-  }
-
-  renamed = references.renamed(value, context.defined, context.component) catch _ {
-    panic("a tidied value can be read again")
-  }
-
-  Declaration { ..written, property, value: renamed }
 }

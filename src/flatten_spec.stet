@@ -100,7 +100,7 @@ spec fn item_entries(item: Item, outer: Context) -> [Entry] {
   context = context_in(item, outer) else return []
   match item {
     :declaration(written) => {
-      if tidied(written, context) is some(declaration) {
+      if accepted_declaration(written, context) is some(declaration) {
         applied([declaration], context)
       } else {
         []
@@ -120,8 +120,8 @@ spec fn applied(body: [Declaration], context: Context) -> [Entry] {
   flat.body_entries(contexts.heads_around(context), context.emitted, body)
 }
 
-fn tidied(written: Declaration, context: Context) -> Declaration? {
-  checked(written, context) catch _ { return none }
+fn accepted_declaration(written: Declaration, context: Context) -> Declaration? {
+  declarations.normalized(written, context) catch _ { return none }
 }
 
 // The declarations so far, including those of the body that hasn't ended.
@@ -175,7 +175,7 @@ spec fn item_animations(item: Item, outer: Context) -> [FlatAnimation] {
   match item {
     :declaration(_) => []
     :keyframes(name, frames) => {
-      if definition(name, frames, context) is some(animation) { [animation] } else { [] }
+      if accepted_animation(name, frames, context) is some(animation) { [animation] } else { [] }
     }
     :mixin(inner)
       | :media(_, inner)
@@ -185,6 +185,6 @@ spec fn item_animations(item: Item, outer: Context) -> [FlatAnimation] {
   }
 }
 
-fn definition(name: Str, frames: [Frame], context: Context) -> FlatAnimation? {
+fn accepted_animation(name: Str, frames: [Frame], context: Context) -> FlatAnimation? {
   checked_animation(name, frames, context) catch _ { return none }
 }
