@@ -287,13 +287,14 @@ pub fn read_token(edit input: Scanner) -> Text {
   if word.offset() == input.offset() { name } else { "" }
 }
 
-// Whether a tidied value has a keyword, in any spelling and at any depth. The text of a string or
-// an address isn't one, and nor is a function's name.
+// Whether a value has a keyword, in any spelling and at any depth. The text of a string or an
+// address isn't one, and nor is a function's name. The value needn't be valid. Like a browser, this
+// reads on past a token that's broken, such as a string that its line doesn't close.
 pub fn has_keyword(value: Str, keyword: Str) -> Bool {
   var input = scan.new(value)
   while not input.is_at_end() {
     is_quoted = is_at_string(input)
-    name = read_token(edit input) catch _ { panic("a tidied value can be read again") }
+    name = read_token(edit input) catch _ { continue }
     if not is_quoted and name.equals_no_case_ascii(keyword) and not input.rest.starts_with("(") {
       return true
     }

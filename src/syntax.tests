@@ -118,3 +118,15 @@ test "text that only looks like a keyword isn't one" {
   value = each(places).replace("%", token).replace("%", "revert-rule")
   expect not has_keyword(tidy(value), "revert-rule")
 }
+
+test "a broken token hides no keyword that follows it" {
+  broken = each("'revert-rule\n", "revert-rule\\\n", "url(a b)")
+  expect not has_keyword(each(broken, broken.trim()), "revert-rule")
+  expect has_keyword("{broken} revert-rule", "revert-rule")
+}
+
+test "any text can be searched for a keyword, tidied or not" (text: Text) {
+  found = has_keyword(text, "a")
+  value = tidy(text) catch _ { return }
+  expect has_keyword(value, "a") == found
+}
