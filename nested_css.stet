@@ -10,12 +10,12 @@
 pub module
 
 import type_parts { Array }
-import ./src/animations
 import ./src/flat
 import ./src/flatten
 import ./src/join
 import ./src/merge
 import ./src/names
+import ./src/overrides
 import ./src/syntax
 
 part values
@@ -123,7 +123,7 @@ pub fn compile(components: [Component]) -> Sheet fails Problem {
       flat.entries(source) == flatten.written_entries(components)
         and is_compacted(sheet.rules, source)
         and flat.give_the_same(sheet.rules, source)
-        and sheet.animations == animations.not_overridden(written, written.size)
+        and sheet.animations == overrides.not_overridden(written, written.size)
         and result.css.bytes == flat.sheet_text(sheet, sheet.rules.size + sheet.animations.size)
     }
   }
@@ -178,7 +178,7 @@ pub fn compile(components: [Component]) -> Sheet fails Problem {
   flattened = flatten.flatten(components)
   sheet = flat.FlatSheet {
     rules: compacted(flattened.rules),
-    animations: animations.last_definitions(flattened.animations),
+    animations: overrides.last_definitions(flattened.animations),
   }
 
   Sheet {
