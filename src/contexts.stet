@@ -25,6 +25,11 @@ pub data Context {
   container_heads: List<Text> = [],
 }
 
+// Returns the context at the top of a component.
+pub fn Context.new(component: ComponentName, take defined: Set<Text>) -> Context {
+  Context { component, defined: Frozen.of(defined) }
+}
+
 pub fn Context.problem(self, subject: Subject, text: Str, why: Str) -> Problem {
   Problem { component: @component, subject, text, why }
 }

@@ -1,15 +1,13 @@
-// Turns components into a list of flat rules, with the declarations in the order they were written,
-// and a list of their animations.
+// Walks the items of components, and gathers a list of flat rules, with the declarations in the
+// order they were written, and a list of their animations.
 
 import ../nested_css { Component, Frame, Item, Problem }
-import ./animations
+import ./animations { has_animation, item_has_animation }
 import ./contexts { Context, inside_container, inside_media, inside_rule, inside_supports }
 import ./declarations
-import ./flat { Declaration, Entry, FlatAnimation, FlatFrame, FlatRule }
+import ./flat { Declaration, Entry, FlatAnimation, FlatRule }
 import ./media_queries { Device, any_holds }
 import ./names { ComponentName, LocalAnimation, LocalClass, Names }
-import ./selectors { LocalName }
-import ./syntax
 
 part flatten_spec
 
@@ -73,67 +71,20 @@ pub fn flatten(components: [Component]) -> Flattened fails Problem {
     // Two components with one name would share their local classes.
     if not seen.add(component.name) { fail bad_name(component, "another component has it too") }
 
-    context = new_context(name, component.items)
-    flattened.add_block(component.items, context)
-    list_animations(edit flattened.animation_names, context)
+    flattened.add_block(component.items, Context.new(name, animations.defined_in(component.items)))
   }
 
   flattened
-}
-
-fn list_animations(edit listed: Names, context: Context) {
-  claim every animation: LocalAnimation {
-    listed.emitted.has(animation)
-      == ((old listed).emitted.has(animation)
-        or animation.component == context.component and context.defined.has(animation.name))
-  }
-
-  for name in context.defined {
-    invariant every animation: LocalAnimation {
-      listed.emitted.has(animation)
-        == ((old listed).emitted.has(animation)
-          or animation.component == context.component
-            and context.defined.has(animation.name)
-            and not _rest.has(animation.name))
-    }
-
-    listed.add(context.component, LocalName.of(name) else panic("`add_block` checked each name"))
-  }
 }
 
 fn bad_name(component: Component, why: Str) -> Problem {
   Problem { component: component.name, subject: :component_name, text: component.name, why }
 }
 
-fn new_context(component: ComponentName, items: [Item]) -> Context {
-  var defined = Set<Text>()
-  add_defined(edit defined, items)
-  Context { component, defined: Frozen.of(defined) }
-}
-
-fn add_defined(edit defined: Set<Text>, items: [Item]) {
-  claim every name: Text {
-    defined.has(name) == ((old defined).has(name) or has_animation(items, items.size, name))
-  }
-
-  for item in items {
-    match item {
-      :declaration(_) => {}
-      :keyframes(name, _) => defined.add(name)
-      :mixin(inner)
-          | :rule(_, inner)
-          | :media(_, inner)
-          | :supports(_, inner)
-          | :container(_, inner) => {
-        add_defined(edit defined, inner)
-      }
-    }
-  }
-}
-
 fn Flattened.add_block(edit self, items: [Item], context: Context) fails Problem {
   claim if succeeds {
     gains_classes(@names, old @names, items, items.size, context)
+      and gains_animations(@animation_names, old @animation_names, items, items.size, context)
   }
 
   claim if succeeds {
@@ -153,6 +104,7 @@ fn Flattened.add_items(edit self, items: [Item], context: Context, edit body: Li
     fails Problem {
   claim if succeeds {
     gains_classes(@names, old @names, items, items.size, context)
+      and gains_animations(@animation_names, old @animation_names, items, items.size, context)
   }
 
   claim if succeeds {
@@ -180,6 +132,14 @@ fn Flattened.add_item(edit self, item: Item, context: Context, edit body: List<D
   }
 
   claim if succeeds {
+    every animation: LocalAnimation {
+      @animation_names.emitted.has(animation)
+        == ((old @animation_names).emitted.has(animation)
+          or animation.component == context.component and item_has_animation(item, animation.name))
+    }
+  }
+
+  claim if succeeds {
     @so_far(body, context) == (old self).so_far(old body, context) + item_entries(item, context)
   }
 
@@ -195,8 +155,12 @@ fn Flattened.add_item(edit self, item: Item, context: Context, edit body: List<D
 
       body.push(declarations.normalized(declaration, context))
     }
-    :keyframes(name, frames) => if checked_animation(name, frames, context) is some(animation) {
-      @animations.push(animation)
+    :keyframes(written, frames) => {
+      name = animations.checked_name(written, context)
+      @animation_names.add(context.component, name)
+      if animations.flat_animation(name, frames, context) is some(animation) {
+        @animations.push(animation)
+      }
     }
     :mixin(inner) => @add_items(inner, context, edit body)
     :rule(written, inner) => {
@@ -228,62 +192,4 @@ fn Flattened.end_body(edit self, context: Context, edit body: List<Declaration>)
   if can_apply and not ended.is_empty() {
     @rules.push(FlatRule { heads: context.heads(), selectors: context.emitted, body: ended })
   }
-}
-
-// Returns none if its conditions can't hold.
-fn checked_animation(written: Str, frames: [Frame], context: Context) -> FlatAnimation?
-    fails Problem {
-  claim if succeeds {
-    context.container_heads.is_empty() and (result is none) == context.media.is_empty()
-  }
-
-  claim if succeeds and result is some(animation) {
-    animation.heads == contexts.heads_around(context)
-      and animation.name
-        == syntax.identifier(names.emitted_name(context.component, animations.parse_name(written)))
-      and animation.frames.size == frames.size
-      and every at, frame in frames { animation.frames[at] == checked_frame(frame, context) }
-  }
-
-  name = animations.parse_name(written) catch e { fail context.problem(:animation, written, e.why) }
-  if not context.container_heads.is_empty() {
-    fail context.problem(
-      :animation,
-      written,
-      "a browser wouldn't confine it to its container query",
-    )
-  }
-
-  flat_frames = frames.map(frame => checked_frame(frame, context))
-  if context.media.is_empty() { return none }
-
-  FlatAnimation {
-    heads: context.heads(),
-    name: syntax.identifier(names.emitted_name(context.component, name)),
-    frames: flat_frames,
-  }
-}
-
-fn checked_frame(frame: Frame, context: Context) -> FlatFrame fails Problem {
-  offsets = animations.parse_offsets(frame.offsets) catch e {
-    fail context.problem(:offset, frame.offsets, e.why)
-  }
-
-  FlatFrame { offsets, body: frame_body(frame.items, context) }
-}
-
-fn frame_body(items: [Item], context: Context) -> List<Declaration> fails Problem {
-  misplaced = "a frame can only hold declarations"
-  items.flat_map(item => match item {
-    :declaration(written) if written.is_important => {
-      fail context.problem(:property, written.property, "it can't be `!important` in a frame")
-    }
-    :declaration(written) => [declarations.normalized(written, context)]
-    :mixin(inner) => frame_body(inner, context)
-    :rule(written, _) => fail context.problem(:selector, written, misplaced)
-    :media(written, _) => fail context.problem(:media, written, misplaced)
-    :supports(written, _) => fail context.problem(:feature_test, written, misplaced)
-    :container(written, _) => fail context.problem(:container, written, misplaced)
-    :keyframes(written, _) => fail context.problem(:animation, written, misplaced)
-  })
 }

@@ -33,7 +33,7 @@ fn top_context(component: Component) -> Context? {
     }
   }
 
-  new_context(try ComponentName.of(component.name), component.items)
+  Context.new(try ComponentName.of(component.name), animations.defined_in(component.items))
 }
 
 // Whether a rule of the class's component has it in a selector, once `&` is expanded.
@@ -139,21 +139,18 @@ spec fn defines(component: Component, animation: LocalAnimation) -> Bool {
     and has_animation(component.items, component.items.size, animation.name)
 }
 
-// Whether one of the first `count` items defines this name.
-spec fn has_animation(items: [Item], count: Int, name: Text) -> Bool {
-  0 < count <= items.size
-    and (has_animation(items, count - 1, name) or item_has_animation(items[count - 1], name))
-}
-
-spec fn item_has_animation(item: Item, name: Text) -> Bool {
-  match item {
-    :declaration(_) => false
-    :keyframes(own, _) => own == name
-    :mixin(inner)
-      | :media(_, inner)
-      | :supports(_, inner)
-      | :container(_, inner)
-      | :rule(_, inner) => has_animation(inner, inner.size, name)
+// Whether the map has gained the animations of the first `count` items, and no others.
+spec fn gains_animations(
+  after: Names,
+  before: Names,
+  items: [Item],
+  count: Int,
+  context: Context,
+) -> Bool {
+  every animation: LocalAnimation {
+    after.emitted.has(animation)
+      == (before.emitted.has(animation)
+        or animation.component == context.component and has_animation(items, count, animation.name))
   }
 }
 
@@ -185,6 +182,7 @@ spec fn item_animations(item: Item, outer: Context) -> [FlatAnimation] {
   }
 }
 
-fn accepted_animation(name: Str, frames: [Frame], context: Context) -> FlatAnimation? {
-  checked_animation(name, frames, context) catch _ { return none }
+fn accepted_animation(written: Str, frames: [Frame], context: Context) -> FlatAnimation? {
+  name = animations.checked_name(written, context) catch _ { return none }
+  animations.flat_animation(name, frames, context) catch _ { return none }
 }
