@@ -2,89 +2,24 @@
 
 import ./selectors { Compound, Part, Pseudo, Selector }
 import ./syntax { Invalid }
+import ./usability
 
 // Returns the selectors of a rule that's nested in one with these parents, which have already been
 // expanded. A rule at the top has no parents. Repeats are dropped, or each `&` in the next level
 // would multiply them.
 pub fn expand(written: [Selector], parents: [Selector]) -> List<Selector> {
-  check_usable(written)
+  // A fault in the text itself is reported first, even if its `&` can't be expanded.
+  usability.check(written)
   if parents.is_empty() {
     if written.any(needs_parent) { fail Invalid { why: "it needs a parent rule, and has none" } }
     return Set.of(written).keys()
   }
 
   expanded = written.flat_map(selector => replace_parents(with_parent(selector), parents))
-  check_usable(expanded)
+
+  // Two usable selectors can make one that isn't, as `a::before` and `& b` do.
+  usability.check(expanded)
   Set.of(expanded).keys()
-}
-
-// Refuses what a browser can't use, since the rule would silently not apply.
-fn check_usable(list: [Selector]) {
-  for selector in list {
-    check_selector(selector, is_argument: false, is_in_has: false) catch TooDeep(_) {
-      fail selectors.too_deep
-    }
-
-    check_after_element(selector)
-  }
-}
-
-// Which pseudo-classes and pseudo-elements may follow a pseudo-element differs among browsers, so
-// all of them are let through.
-fn check_after_element(selector: Selector) {
-  var element: Str? = none
-  for compound in selector.compounds {
-    if element is some(name) {
-      fail Invalid { why: "a combinator can't come after `{name}`" }
-    }
-
-    for part in compound.parts {
-      if part is :pseudo(pseudo) and pseudo.is_element() { element = pseudo.name }
-      if element is some(name) and part is not :pseudo(_) | :parent(_) {
-        fail Invalid { why: "a class, an id or an attribute can't come after `{name}`" }
-      }
-    }
-  }
-}
-
-fn check_selector(selector: Selector, is_argument: Bool, is_in_has: Bool) {
-  max_depth 257  // The same as when it's read. Each `&` can bring more parentheses with it.
-
-  for compound in selector.compounds {
-    for part in compound.parts {
-      :pseudo(pseudo) = part else continue
-      check_pseudo(pseudo, is_argument, is_in_has)
-      for inner in pseudo.selectors {
-        check_selector(inner, is_argument: true, is_in_has: is_in_has or pseudo.name == ":has")
-      }
-    }
-  }
-}
-
-fn check_pseudo(pseudo: Pseudo, is_argument: Bool, is_in_has: Bool) {
-  if is_argument and pseudo.is_element() {
-    fail Invalid { why: "`{pseudo.name}` would be in parentheses, where it matches nothing" }
-  }
-
-  if is_in_has and pseudo.name == ":has" {
-    fail Invalid { why: "one `:has()` would be inside another, where it matches nothing" }
-  }
-
-  if pseudo.takes_one_compound()
-      and (pseudo.selectors.size > 1 or pseudo.selectors.any(has_combinator)) {
-    fail Invalid { why: "`{pseudo.name}()` can't hold a list or a combinator" }
-  }
-}
-
-// It looks inside `:is()`, `:where()` and `:not()`, which can only hold a combinator where one
-// could stand without them.
-fn has_combinator(selector: Selector) -> Bool {
-  [only] = selector.compounds else return true
-  only.parts.any(part => {
-    part is :pseudo(pseudo)
-      and pseudo.name is ":is" | ":where" | ":not"
-      and pseudo.selectors.any(has_combinator)
-  })
 }
 
 fn needs_parent(selector: Selector) -> Bool {
@@ -147,17 +82,17 @@ fn with_pseudo(take start: Selector, name: Str, argument: Selector) -> Selector 
 }
 
 fn followed_by(start: Selector, parent: Selector) -> Selector {
-  var joined = copy start
+  var longer = copy start
   last = start.compounds[start.compounds.size - 1]
   if last.parts.is_empty() {
-    joined.compounds[start.compounds.size - 1].parts = parent.compounds[0].parts
-    joined.compounds.extend(parent.compounds[1..])
+    longer.compounds[start.compounds.size - 1].parts = parent.compounds[0].parts
+    longer.compounds.extend(parent.compounds[1..])
   } else {
     // Pasting `.a .b` into `.c&` would put `.c` on the wrong element.
-    joined.add(:pseudo(Pseudo { name: ":is", selectors: [parent] }))
+    longer.add(:pseudo(Pseudo { name: ":is", selectors: [parent] }))
   }
 
-  joined
+  longer
 }
 
 // Lengthens the name that a parent ends with, as `&-active` does.

@@ -62,3 +62,9 @@ test "no level of nesting keeps a repeat" (levels: [[u8; 3]; 3]) {
     expect Set.of(parents.map(selectors.write)).size == parents.size
   }
 }
+
+test "a fault in a selector's own text is reported before its `&` is expanded" {
+  expect nested(["[a]", "&-x:not(::before)"]) fails Invalid {
+    why: "`::before` would be in parentheses, where it matches nothing",
+  }
+}

@@ -61,7 +61,10 @@ pub fn Selector.starts_with_combinator(self) -> Bool {
 // Adds a part to the last compound.
 pub fn Selector.add(edit self, take part: Part) { @compounds[@compounds.size - 1].parts.push(part) }
 
-pub const too_deep = Invalid { why: "its parentheses are nested more than 256 deep" }
+// How deep a selector's parentheses may nest. This keeps the stack from overflowing.
+pub const most_parentheses = 256
+
+pub const too_deep = Invalid { why: "its parentheses are nested more than {most_parentheses} deep" }
 
 // Reads a list of selectors with commas between them.
 pub fn parse(text: Str) -> List<Selector> fails Invalid {
@@ -94,7 +97,7 @@ fn read_combinator(edit input: Scanner) -> Combinator? {
 
 // Adds to the last of the compounds, and then adds more, up to a comma or a closing parenthesis.
 fn read_compounds(edit input: Scanner, edit compounds: List<Compound>, scope: Scope) {
-  max_depth 257  // The selector itself, and 256 parentheses. This keeps the stack from overflowing.
+  max_depth most_parentheses + 1  // The selector itself is the first level.
 
   _ = skip_spaces(edit input)
   loop {
