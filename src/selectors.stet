@@ -44,9 +44,11 @@ pub data Pseudo { name: Text, argument: Text? = none, selectors: List<Selector> 
 
 pub fn Pseudo.has_parentheses(self) -> Bool { @argument is not none or not @selectors.is_empty() }
 
+pub fn Pseudo.is_element(self) -> Bool { @name.starts_with("::") or @is_one_colon_element() }
+
 // The four oldest pseudo-elements may be written with one colon.
-pub fn Pseudo.is_element(self) -> Bool {
-  @name.starts_with("::") or @name is ":before" | ":after" | ":first-line" | ":first-letter"
+pub fn Pseudo.is_one_colon_element(self) -> Bool {
+  @name is ":before" | ":after" | ":first-line" | ":first-letter"
 }
 
 // Whether its parentheses take neither a list nor a combinator.

@@ -154,7 +154,8 @@ fn of_pseudo(pseudo: Pseudo) -> Specificity? {
       one_class.plus(try highest(pseudo.selectors))
     "::slotted" => one_element.plus(try highest(pseudo.selectors))
     ":nth-of-type" | ":nth-last-of-type" | ":lang" | ":dir" | ":state" => one_class
-    ":before" | ":after" | ":first-line" | ":first-letter" | "::part" => one_element
+    "::part" => one_element
+    _ if pseudo.is_one_colon_element() => one_element
     _ if pseudo.has_parentheses() => none
     else => if pseudo.name.starts_with("::") { one_element } else { one_class }
   }

@@ -20,6 +20,7 @@ test counts {
   ":nth-child(even of li, .item)" => "0,2,0"
   ":nth-child(2):lang(en):hover"  => "0,3,0"
   "a:before"                      => "0,0,2"
+  "a:before(b)"                   => "0,0,2"
   "a::-moz-placeholder"           => "0,0,2"
   "a:has(> img)"                  => "0,0,2"
   ":host(.a) ::slotted(p)"        => "0,2,2"
