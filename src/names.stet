@@ -62,7 +62,8 @@ pub fn Names.add(edit self, component: ComponentName, name: LocalName) {
       == ((old @emitted).has(local) or local.component == component and local.name == name)
   }
 
-  @emitted[LocalClass { component, name }] = emitted_name(component, name)
+  listed = LocalClass { component, name }
+  if not @emitted.has(listed) { @emitted[listed] = emitted_name(component, name) }
 }
 
 // Whether a selector has this local class, at any depth.

@@ -112,6 +112,7 @@ pub fn read_identifier(edit input: Scanner, wanted: Str) -> Text {
 pub fn identifier(name: Str) -> Text {
   // Before a `>`, two dashes would be read as the end of an HTML comment.
   if name is "-" | "--" { return "\\{name}" }
+  if is_plain_identifier(name) { return name }
 
   var written = ""
   for c in name.chars {
