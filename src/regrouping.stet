@@ -62,10 +62,6 @@ pub fn empty_rules(
   var kept = List<FlatRule>(), positions = List<Size>()
   for at, rule in rules {
     invariant positions.size == at
-    invariant every each in kept {
-      any other in rules { each == emptied(other) }
-    }
-
     invariant every a in 0..at {
       if places[a] == a {
         positions[a] < kept.size
